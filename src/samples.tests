@@ -22,8 +22,8 @@ pub fn small_sections() -> List<Section> {
     plain(34, 32),
     plain(32, 32),
     band(drawn("hooks", "##.. #..."), 32),
-    plain(32, 24),
-    plain(24, 24),
+    plain(32, 28),
+    plain(28, 24),
     band(drawn("dots", ".#."), 24),
     plain(24, 20),
     plain(20, 19),

@@ -25,7 +25,7 @@ test "a band has whole repeats in every wedge" {
 }
 
 test "each round starts with what the last one left" {
-  expect not is_accepted_with(4, plain(24, 23))
+  expect not is_accepted_with(4, plain(28, 25))
 }
 
 test "a round doesn't grow, or lose more than a third" {

@@ -1,0 +1,91 @@
+// A slow, plain statement of when a stack fits, written from README.md's words. It follows every
+// possible yoke a round at a time, and uses nothing of the search's.
+import random
+import ./motif { Motif }
+import ./request { Request }
+import ./samples { drawn }
+
+// A yoke so far: its rounds and stitches, and how many plain rounds it ends with.
+data Progress { rounds: Int, stitches: Int, plain: Int, has_band: Bool }
+
+pub fn is_near_the_curve(request: Request, round: Int, stitches: Int) -> Bool {
+  share = F64(round) / F64(request.depth)
+  curve = F64(request.chest) - F64(request.chest - request.neck) * (share + share * share) / 2.0
+  0.9 * curve - 1e-9 <= F64(stitches) <= 1.25 * curve + 1e-9
+}
+
+pub fn fits(request: Request, motifs: [Motif]) -> Bool {
+  for wedges in 4..=request.neck / 2 {
+    if fits_in_wedges(request, motifs, wedges) { return true }
+  }
+
+  false
+}
+
+fn fits_in_wedges(request: Request, motifs: [Motif], wedges: Int) -> Bool {
+  odd = request.chest % wedges
+  start = Progress { rounds: min(odd, 1), stitches: request.chest - odd, plain: 0, has_band: false }
+  var pending: List<Progress> = [start], seen = Set<Progress>()
+  while pending.pop() is some(now) {
+    if now.rounds > request.depth or seen.has(now) { continue }
+    seen.add(now)
+
+    spare = now.stitches - request.neck
+    is_at_neck = 0 <= spare < wedges and now.rounds + min(spare, 1) == request.depth
+    if is_at_neck and now.has_band and now.plain > 0 { return true }
+
+    for lost in 0..=now.stitches / 3 {
+      if now.plain == 4 or lost % wedges != 0 { continue }
+      pending.push(Progress {
+        ..now,
+        rounds: now.rounds + 1,
+        stitches: now.stitches - lost,
+        plain: now.plain + 1,
+      })
+    }
+
+    for motif in motifs {
+      end = now.rounds + motif.rows.size
+      var is_usable = now.plain > 0 and now.stitches % (wedges * motif.rows[0].size) == 0
+      for round in now.rounds..end {
+        if not is_near_the_curve(request, round, now.stitches) { is_usable = false }
+      }
+
+      if is_usable {
+        pending.push(Progress { ..now, rounds: end, plain: 0, has_band: true })
+      }
+    }
+  }
+
+  false
+}
+
+// A small job for generated tests. Roughly half of them fit.
+pub data Job { neck: u8, extra: u8, depth: u8, first: (u8, u8), others: List<(u8, u8)> }
+
+pub fn Job.request(self) -> Request {
+  neck = 7 + Int(@neck) % 40
+  Request { chest: neck + Int(@extra) % 70, neck, depth: 3 + Int(@depth) % 24, max_run: 9 }
+}
+
+pub fn Job.motifs(self) -> List<Motif> {
+  ([@first] + @others.first_items(3)).map(((width, height)) => {
+    row = "#{".".repeat(1 + Int(width) % 7)} "
+    drawn("motif {width} {height}", row.repeat(1 + Int(height) % 6))
+  })
+}
+
+// The same jobs on every run, spread evenly where generated ones lean toward small numbers.
+pub fn jobs(count: Size) -> List<Job> {
+  var rng = random.new(1)
+  List.filled_by(count, _ => {
+    bytes = rng.bytes(7)
+    Job {
+      neck: bytes[0],
+      extra: bytes[1],
+      depth: bytes[2],
+      first: (bytes[3], bytes[4]),
+      others: [(bytes[5], bytes[6])],
+    }
+  })
+}

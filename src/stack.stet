@@ -1,0 +1,77 @@
+// A stack of bands in one wedge, and how it becomes a whole yoke.
+import ./motif { Motif }
+import ./request { Request }
+import ./shaping
+import ./yoke { Band, Plain, Section, Yoke }
+
+// With fewer wedges than this, the eye doesn't see the bands as lining up.
+const min_wedges = 4
+
+// The part of a yoke that divides into equal wedges. If the chest or the neck count doesn't divide,
+// one round at that end is left outside the frame, to take up the odd stitches.
+pub data Frame {
+  wedges: Int,
+  bottom: Int,  // A wedge's stitches at the chest.
+  top: Int,     // A wedge's stitches at the neck.
+  rounds_below: Int,
+  rounds: Int,
+}
+
+// A band in a frame. `round` counts from 0 at the frame's bottom, and `stitches` are one wedge's.
+pub data Tier { motif: Size, round: Int, stitches: Int }
+
+pub data Stack { frame: Frame, tiers: List<Tier> }
+
+// Every way to divide the yoke into wedges that are at least two stitches wide at the neck.
+pub fn frames(request: Request) -> List<Frame> {
+  var found = List<Frame>()
+  for wedges in min_wedges..=request.neck / 2 {
+    rounds_below = if request.chest % wedges == 0 { 0 } else { 1 }
+    rounds_above = if request.neck % wedges == 0 { 0 } else { 1 }
+    frame = Frame {
+      wedges,
+      bottom: request.chest / wedges,
+      top: request.neck.ceil_div(wedges),
+      rounds_below,
+      rounds: request.depth - rounds_below - rounds_above,
+    }
+
+    if frame.rounds > 0 and frame.top <= frame.bottom { found.push(frame) }
+  }
+
+  found
+}
+
+// Fills the rounds around the bands with plain ones, which share the decreases.
+pub fn Stack.lay_out(self, request: Request, motifs: [Motif]) -> Yoke {
+  claim result.request == request
+
+  Frame { wedges, bottom, top, rounds, .. } = @frame
+  var sections = List<Section>(), round = 0, stitches = bottom
+  sections.append(evening_out(request.chest, bottom * wedges))
+  for tier in @tiers {
+    motif = motifs[tier.motif]
+    sections.append(@frame.plain_rounds(stitches, tier.stitches, tier.round - round))
+    sections.push(:band(Band { motif, stitches: tier.stitches * wedges }))
+    round = tier.round + motif.height()
+    stitches = tier.stitches
+  }
+
+  sections.append(@frame.plain_rounds(stitches, top, rounds - round))
+  sections.append(evening_out(top * wedges, request.neck))
+  Yoke.of(request, wedges, sections) else panic("the search proposed a stack that breaks a rule")
+}
+
+fn evening_out(before: Int, after: Int) -> List<Section> {
+  if before == after { [] } else { [:plain(Plain { before, after })] }
+}
+
+fn Frame.plain_rounds(self, from: Int, to: Int, rounds: Int) -> List<Section> {
+  var sections = List<Section>(), before = from
+  for after in shaping.taper(from, to, rounds) {
+    sections.push(:plain(Plain { before: before * @wedges, after: after * @wedges }))
+    before = after
+  }
+
+  sections
+}
