@@ -1,0 +1,124 @@
+// Chooses a good-looking stack from among those that fit. Routes knows the cheapest way on from any
+// place, but not which motifs came before. So this keeps the most promising drafts, a band at a
+// time, and charges them for repeating themselves. Every draft can be finished, so none is a dead
+// end.
+import random
+import ./motif { Motif }
+import ./request { Request }
+import ./routes { Choice, Place, Routes }
+import ./stack { Frame, Stack, Tier }
+import ./yoke { Yoke }
+
+const drafts_kept = 60
+
+// Each earlier band of the same motif adds this, and one right below adds more.
+const reuse_cost = 4.0
+const twin_cost = 8.0
+
+// As in Fair Isle knitting, tall bands look best with short ones between them.
+const sameness_cost = 2.5
+const tall_rounds = 5
+
+// Narrow wedges make a smaller chart, and line the bands up more often.
+const wedge_stitch_cost = 0.25
+
+// A variation dislikes each motif by up to this much.
+const dislike_cost = 3.0
+
+// A stack up to the top of its last band.
+data Draft { tiers: List<Tier>, end: Place, cost: F64 }
+
+// A band that could go on a draft. `cost` is the whole draft's with it.
+data Offer { draft: Size, tier: Tier, choice: Choice, cost: F64 }
+
+data Finished { stack: Stack, cost: F64 }
+
+// Returns none if no stack fits. Each variation favors different motifs.
+pub fn design(request: Request, collection: [Motif], variation: Int) -> Yoke? {
+  claim if result is some(yoke) { yoke.request == request }
+
+  motifs = collection.filter(motif => motif.is_allowed(request.max_run))
+  best = try best_stack(request, motifs, variation)
+  best.stack.lay_out(request, motifs)
+}
+
+fn best_stack(request: Request, motifs: [Motif], variation: Int) -> Finished? {
+  var rng = random.new(variation), best: Finished? = none
+  dislikes = List.filled_by(motifs.size, _ => dislike_cost * rng.float())
+
+  // Narrow wedges are quick to search, and what they find rules out most of the wide ones.
+  for frame in stack.frames(request).reversed() {
+    frame_cost = wedge_stitch_cost * F64(frame.bottom)
+    if not improves(best, frame_cost) { break }
+
+    var routes = Routes(request, frame, motifs)
+    if routes.least_cost() is none { continue }
+    var drafts: List<Draft> = [Draft { tiers: [], end: routes.start(), cost: frame_cost }]
+    while not drafts.is_empty() {
+      finish(edit routes, frame, drafts, edit best)
+      var offers = offers_for(edit routes, drafts, motifs, dislikes)
+      offers.retain(offer => improves(best, offer.outlook()))
+      offers.sort_by(offer => offer.outlook())
+      drafts = offers.first_items(drafts_kept).map(offer => offer.applied_to(drafts[offer.draft]))
+    }
+  }
+
+  best
+}
+
+fn improves(best: Finished?, cost: F64) -> Bool { best.map(found => cost < found.cost) else true }
+
+// Updates `best` from the drafts that need only plain rounds to reach the neck.
+fn finish(edit routes: Routes, frame: Frame, drafts: [Draft], edit best: Finished?) {
+  for draft in drafts {
+    for gap in routes.gaps(draft.end) {
+      cost = draft.cost + gap.cost
+      if gap.end == routes.finish() and improves(best, cost) {
+        best = Finished { stack: Stack { frame, tiers: draft.tiers }, cost }
+      }
+    }
+  }
+}
+
+fn offers_for(
+  edit routes: Routes,
+  drafts: [Draft],
+  motifs: [Motif],
+  dislikes: [F64],
+) -> List<Offer> {
+  var offers = List<Offer>()
+  for index, draft in drafts {
+    for gap in routes.gaps(draft.end) {
+      for choice in routes.choices(gap.end) {
+        tier = Tier { motif: choice.motif, round: gap.end.round, stitches: gap.end.stitches }
+        taste = dislikes[choice.motif] + monotony(draft.tiers, choice.motif, motifs)
+        offers.push(Offer {
+          draft: index,
+          tier,
+          choice,
+          cost: draft.cost + gap.cost + choice.cost + taste,
+        })
+      }
+    }
+  }
+
+  offers
+}
+
+// What it costs to put a motif on top of these tiers.
+fn monotony(tiers: [Tier], motif: Size, motifs: [Motif]) -> F64 {
+  below = tiers.last() else return 0.0
+  var cost = reuse_cost * F64(tiers.count(tier => tier.motif == motif))
+  if below.motif == motif { cost += twin_cost }
+  if is_tall(motifs[below.motif]) == is_tall(motifs[motif]) { cost += sameness_cost }
+  cost
+}
+
+fn is_tall(motif: Motif) -> Bool { motif.height() >= tall_rounds }
+
+// The least that the finished stack could cost.
+fn Offer.outlook(self) -> F64 { @cost + @choice.rest }
+
+fn Offer.applied_to(self, draft: Draft) -> Draft {
+  Draft { tiers: draft.tiers + [@tier], end: @choice.end, cost: @cost }
+}

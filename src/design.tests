@@ -1,0 +1,65 @@
+import ./collection
+import ./model { Job }
+import ./samples { drawn }
+
+const sweater = Request { chest: 288, neck: 96, depth: 56, max_run: 5 }
+
+fn band_names(yoke: Yoke) -> List<Text> {
+  yoke.sections.filter_map(section => if section is :band(band) { band.motif.name } else { none })
+}
+
+fn names_for(request: Request, motifs: [Motif], variation: Int) -> List<Text> {
+  band_names(design(request, motifs, variation) else panic("no stack fits"))
+}
+
+// Yoke.of checks the counts. This checks the rest of what README.md asks of a stack.
+fn check_against_model(job: Job) {
+  request = job.request()
+  found = design(request, job.motifs(), 1)
+  expect (found is not none) == model.fits(request, job.motifs())
+  yoke = found else return
+  expect yoke.wedges >= 4 and not band_names(yoke).is_empty()
+
+  var round = 0, plain_rounds = 0
+  for section in yoke.sections {
+    match section {
+      :plain(plain) => if plain.before % yoke.wedges == 0 and plain.after % yoke.wedges == 0 {
+        plain_rounds += 1
+      } else {
+        expect round == 0 or round == request.depth - 1
+      }
+      :band(band) => {
+        expect 1 <= plain_rounds <= 4
+        plain_rounds = 0
+        for row in 0..section.height() {
+          expect model.is_near_the_curve(request, round + row, band.stitches)
+        }
+      }
+    }
+
+    round += section.height()
+  }
+
+  expect 1 <= plain_rounds <= 4
+}
+
+test "a yoke is designed whenever the model finds one" (job: Job) { check_against_model(job) }
+
+test "the same holds for evenly spread jobs" {
+  for job in model.jobs(400) { check_against_model(job) }
+}
+
+test "a motif whose run is too long only at its join is left out" {
+  motifs = [drawn("spot", "..#.."), drawn("checks", "#. .#")]
+  request = Request { chest: 120, neck: 80, depth: 20, max_run: 4 }
+  expect names_for(request, motifs, 1).has("spot")
+  expect not names_for(Request { ..request, max_run: 3 }, motifs, 1).has("spot")
+  expect design(Request { ..request, max_run: 3 }, motifs[..1], 1) is none
+}
+
+test "with motifs to spare, none is used twice, and variations differ" {
+  stacks = [1, 2, 3].map(variation => names_for(sweater, collection.built_in, variation))
+  for names in stacks { expect Set.of(names).size == names.size }
+  expect Set.of(stacks).size == 3
+  expect stacks[0] == names_for(sweater, collection.built_in, 1)
+}
