@@ -1,0 +1,92 @@
+import ./collection
+import ./design
+import ./model { Job }
+import ./request { Request }
+import ./samples { small_yoke }
+
+test "a small yoke in words" {
+  expect pattern(small_yoke()) == """
+    Round yoke: 34 to 19 sts in 9 rounds, in 4 wedges
+    Knit from the chest up. Rounds begin at the center back. MC is the main color,
+    CC is a band's contrast color, and plain rounds are in MC.
+
+    Round 1:   (k8, k2tog, k7) 2 times; 32 sts remain
+    Round 2:   k32
+
+    Band 1, hooks: 8 repeats of 4 = 32 sts
+    Round 3:   (k3 MC, k1 CC) 8 times
+    Round 4:   (k2 MC, k2 CC) 8 times
+
+    Round 5:   (k3, k2tog, k3) 4 times; 28 sts remain
+    Round 6:   (k3, k2tog, k2) 4 times; 24 sts remain
+
+    Band 2, dots: 8 repeats of 3 = 24 sts
+    Round 7:   (k1 MC, k1 CC, k1 MC) 8 times
+
+    Round 8:   (k2, k2tog, k2) 4 times; 20 sts remain
+    Round 9:   k9, k2tog, k9; 19 sts remain
+
+    """
+}
+
+fn number(digits: Str) -> Int { digits.to_int() else panic("{digits} isn't a number") }
+
+// Follows one round's words. Returns the stitches that it uses, and a letter for each that it
+// makes.
+fn knit_round(words: Str) -> (Int, Text) {
+  (work, remain) = words.cut(';')
+  (steps, times) = work.trim_prefix("(").cut(')')
+  var used = 0, made = ""
+  for _ in 0..number((times else "1").trim_suffix("times").trim()) {
+    for step in steps.split(',') {
+      if step.trim() == "k2tog" {
+        used += 2
+        made.add("M")
+      } else {
+        (count, yarn) = step.trim().trim_prefix("k").cut(' ')
+        used += number(count)
+        made.add((yarn else "MC").first_bytes(1).repeat(number(count)))
+      }
+    }
+  }
+
+  if remain is some(note) { expect note == " {made.size} sts remain" }
+  (used, made)
+}
+
+// Knits from the printed words alone, as a knitter would.
+fn knit(request: Request, text: Str) {
+  var needle = request.chest, knitted = 0
+  for line in text.replace("\n           ", " ").lines() {
+    (label, some(words)) = line.cut(':') else continue
+    if not label.starts_with("Round ") or label == "Round yoke" { continue }
+    knitted += 1
+    expect label == "Round {knitted}"
+
+    (used, made) = knit_round(words.trim())
+    expect used == needle
+    if made.contains("C") { expect made.size == used }
+    if made.contains("C") and made.contains("M") {
+      expect not "{made}{made}".contains(overlong_run(request, "C"))
+      expect not "{made}{made}".contains(overlong_run(request, "M"))
+    }
+
+    needle = made.size
+  }
+
+  expect knitted == request.depth and needle == request.neck
+}
+
+fn overlong_run(request: Request, letter: Str) -> Text { letter.repeat(request.max_run + 1) }
+
+test "following the words knits a small yoke" (job: Job) {
+  yoke = design.design(job.request(), job.motifs(), 1) else return
+  knit(job.request(), pattern(yoke))
+}
+
+test "following the words knits a sweater" {
+  (chest, neck, depth) = each((288, 96, 56), (293, 97, 51), (160, 72, 30))
+  request = Request { chest, neck, depth, max_run: each(2, 3, 5) }
+  yoke = design.design(request, collection.built_in, 1) else panic("no stack fits")
+  knit(request, pattern(yoke))
+}
