@@ -4,6 +4,7 @@ import system
 import ./collection
 import ./design
 import ./motif { Motif }
+import ./nearby
 import ./request { Request, Rounds, Stitches }
 import ./written
 
@@ -33,6 +34,24 @@ fn read_motifs(file: cli.File?) -> List<Motif> {
   motifs
 }
 
+fn no_fit_message(request: Request, motifs: [Motif]) -> Text {
+  offers = nearby.workable(request, motifs)
+  advice = if not offers.is_empty() {
+    "These work:{offers.map(offer => "\n  {as_options(offer)}").join("")}"
+  } else if motifs.any(motif => motif.is_allowed(request.max_run)) {
+    "Nor does any nearby count. Narrower or shorter motifs fit more easily."
+  } else {
+    "Every motif was left out."
+  }
+
+  "No stack of bands fits {as_options(request)}.\n{advice}"
+}
+
+fn as_options(request: Request) -> Text {
+  Request { chest, neck, depth, max_run } = request
+  "--chest {chest} --neck {neck} --depth {depth} --max-run {max_run}"
+}
+
 fn run(options: Options) {
   Options { chest, neck, depth, max_run, .. } = options
   request = Request { chest, neck, depth, max_run }
@@ -44,7 +63,7 @@ fn run(options: Options) {
   }
 
   yoke = design.design(request, motifs, options.variation)
-    else fail Failure.no_fit("No stack of bands fits.")
+    else fail Failure.no_fit(no_fit_message(request, motifs))
   io.write_stdout(written.pattern(yoke)) catch e { fail Failure.not_written("{e}") }
 }
 

@@ -6,6 +6,7 @@ const sweater = "--chest 288 --neck 96 --depth 56 --max-run 5"
 fn with_tool(scene: fn()) {
   files = [
     ("mine.txt", "checks\n#.\n.#\n\nspot\n...#...\n"),
+    ("wide.txt", "wide\n#.#.#.#.#.#.\n.#.#.#.#.#.#\n"),
     ("ragged.txt", "checks\n#.\n.#.\n"),
     ("empty.txt", "// nothing yet\n"),
   ]
@@ -53,5 +54,15 @@ test "bad counts are refused" with scenarios {
       outcome = run_command(counts)
       expect outcome.exit_code == 2 and outcome.stderr.contains(option)
     }
+  })
+}
+
+test "when nothing fits, counts that do are offered" with scenarios {
+  with_tool(() => {
+    asked = "--chest 46 --neck 40 --depth 6 --max-run 2"
+    offered = "--chest 48 --neck 40 --depth 6 --max-run 2"
+    stderr = "No stack of bands fits {asked}.\nThese work:\n  {offered}\n"
+    expect run_command("wide.txt {asked}") == CommandResult { exit_code: 1, stderr }
+    expect run_command("wide.txt {offered}").exit_code == 0
   })
 }

@@ -1,0 +1,112 @@
+// What to offer a knitter when no stack fits her counts.
+import ./motif { Motif }
+import ./request { Request, Rounds, Stitches, max_rounds }
+import ./routes
+
+// The changes to the chest and the neck add up to this many stitches at most.
+const reach = 24
+const most_count_offers = 3
+
+// Returns requests that a stack does fit: the nearest stitch counts, then the nearest depth, and
+// then the shortest longer run. Each changes only that, unless no such change is enough.
+pub fn workable(request: Request, collection: [Motif]) -> List<Request> {
+  motifs = allowed_sizes(collection, request.max_run)
+  var offers = other_counts(request, motifs)
+  if other_depth(request, motifs) is some(offer) { offers.push(offer) }
+  if offers.is_empty() and resized(request, motifs) is some(offer) { offers.push(offer) }
+  if longer_run(request, collection) is some(offer) { offers.push(offer) }
+  offers
+}
+
+// Whether a motif fits depends only on its size, so one of each size will do.
+fn allowed_sizes(collection: [Motif], max_run: Stitches) -> List<Motif> {
+  var motifs = collection.filter(motif => motif.is_allowed(max_run))
+  motifs.sort_by(motif => (motif.width(), motif.height()))
+  motifs.dedup_by(motif => (motif.width(), motif.height()))
+  motifs
+}
+
+fn other_counts(request: Request, motifs: [Motif]) -> List<Request> {
+  var offers = List<Request>()
+  for (chest_change, neck_change) in count_changes() {
+    chest = Stitches.of(request.chest + chest_change) else continue
+    neck = Stitches.of(request.neck + neck_change) else continue
+    if neck > chest { continue }
+
+    // Once 290 is offered in place of 292, it's no help to offer 289 too.
+    goes_past_an_offer = offers.any(
+      offer => is_between(offer.chest, request.chest, chest)
+        and is_between(offer.neck, request.neck, neck)
+    )
+    if goes_past_an_offer { continue }
+
+    candidate = Request { ..request, chest, neck }
+    if routes.any_stack_fits(candidate, motifs) { offers.push(candidate) }
+    if offers.size == most_count_offers { break }
+  }
+
+  offers
+}
+
+// The smallest come first.
+fn count_changes() -> List<(Int, Int)> {
+  var changes = List<(Int, Int)>()
+  for chest in -reach..=reach {
+    for neck in -reach..=reach {
+      if 0 < chest.abs() + neck.abs() <= reach { changes.push((chest, neck)) }
+    }
+  }
+
+  changes.sorted_by(((chest, neck)) => chest.abs() + neck.abs())
+}
+
+fn is_between(count: Int, one: Int, other: Int) -> Bool {
+  min(one, other) <= count <= max(one, other)
+}
+
+fn other_depth(request: Request, motifs: [Motif]) -> Request? {
+  for distance in 1..max_rounds {
+    for change in [distance, -distance] {
+      depth = Rounds.of(request.depth + change) else continue
+      candidate = Request { ..request, depth }
+      if routes.any_stack_fits(candidate, motifs) { return candidate }
+    }
+  }
+
+  none
+}
+
+// The last resort changes the chest, the neck and the depth together, by up to three tenths each.
+fn resized(request: Request, motifs: [Motif]) -> Request? {
+  var candidates = List<(Int, Request)>()
+  for chest_tenths in -3..=3 {
+    for neck_tenths in -3..=3 {
+      for depth_tenths in -3..=3 {
+        chest = Stitches.of(request.chest + request.chest * chest_tenths / 10) else continue
+        neck = Stitches.of(request.neck + request.neck * neck_tenths / 10) else continue
+        depth = Rounds.of(request.depth + request.depth * depth_tenths / 10) else continue
+        distance = chest_tenths.abs() + neck_tenths.abs() + depth_tenths.abs()
+        if neck <= chest {
+          candidates.push((distance, Request { ..request, chest, neck, depth }))
+        }
+      }
+    }
+  }
+
+  candidates.sort_by(((distance, _)) => distance)
+  candidates
+    .map(((_, candidate)) => candidate)
+    .first_where(candidate => routes.any_stack_fits(candidate, motifs))
+}
+
+fn longer_run(request: Request, collection: [Motif]) -> Request? {
+  var runs =
+    collection.map(motif => motif.longest_run()).filter(run => run > request.max_run).sorted()
+  runs.dedup()
+  for max_run in runs {
+    candidate = Request { ..request, max_run }
+    if routes.any_stack_fits(candidate, allowed_sizes(collection, max_run)) { return candidate }
+  }
+
+  none
+}
