@@ -37,7 +37,8 @@ data Finished { stack: Stack, cost: F64 }
 pub fn design(request: Request, collection: [Motif], variation: Int) -> Yoke? {
   claim if result is some(yoke) { yoke.request == request }
 
-  motifs = collection.filter(motif => motif.is_allowed(request.max_run))
+  motifs =
+    collection.filter(motif => motif.is_allowed(request.max_run)).map(motif => motif.centered())
   best = try best_stack(request, motifs, variation)
   best.stack.lay_out(request, motifs)
 }

@@ -63,3 +63,10 @@ test "with motifs to spare, none is used twice, and variations differ" {
   expect Set.of(stacks).size == 3
   expect stacks[0] == names_for(sweater, collection.built_in, 1)
 }
+
+test "a motif that was drawn off center is lined up" {
+  request = Request { chest: 24, neck: 24, depth: 3, max_run: 5 }
+  yoke = design(request, [drawn("spot", "...#..")], 1) else panic("no stack fits")
+  :band(band) = yoke.sections[1] else panic("the second round is the band")
+  expect band.motif == drawn("spot", "..#...")
+}

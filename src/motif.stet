@@ -68,3 +68,31 @@ pub fn Motif.is_allowed(self, max_run: Stitches) -> Bool {
 
   @longest_run() <= max_run
 }
+
+// Turns a symmetrical motif so that its repeat starts on a mirror line: either the middle of its
+// first stitch, or the edge before that. Every band then mirrors about the same lines of the yoke.
+// The line that's nearest to the edge of the chart is used, so a figure that was drawn whole stays
+// so.
+pub fn Motif.centered(self) -> Motif {
+  width = @width()
+  for distance in 0..=width / 2 {
+    for start in [distance, -distance] {
+      if @mirrors_about(2 * start) or @mirrors_about(2 * start - 1) {
+        first = start.floor_mod(width)
+        return Motif { name: @name, rows: @rows.map(row => row[first..] + row[..first]) }
+      }
+    }
+  }
+
+  self
+}
+
+// The line's position is in half stitches, from the middle of the first stitch.
+fn Motif.mirrors_about(self, line: Int) -> Bool {
+  for at in 0..@width() {
+    opposite = (line - at).floor_mod(@width())
+    if @rows.any(row => row[at] != row[opposite]) { return false }
+  }
+
+  true
+}

@@ -31,3 +31,21 @@ test "the longest run is the one seen in three repeats side by side" (yarns: Lis
 
   expect longest_run_in(row) == longest
 }
+
+test "a symmetrical motif is turned to start on a mirror line" {
+  expect motif_of(["..#...", ".###.#"]).centered() == motif_of(["...#..", "#.###."])
+  expect motif_of(["#..#..#."]).centered() == motif_of([".#..#..#"])
+  expect motif_of(["..##...."]).centered() == motif_of(["...##..."])
+}
+
+test "a motif that starts on a mirror line, or has none, stays as it was drawn" {
+  motif = motif_of(each(["..#..", ".###."], ["#...", "##.#"], ["##..", "#..."]))
+  expect motif.centered() == motif
+}
+
+test "turning a motif leaves the same fabric" (yarns: List<Yarn>) {
+  row: Row = [Yarn.contrast] + yarns.first_items(12)
+  turned = Motif { name: "sample", rows: [row] }.centered().rows[0]
+  expect turned.size == row.size
+  expect List.filled_by(row.size, at => row[at..] + row[..at]).has(turned)
+}
