@@ -1,24 +1,38 @@
 import cli
+import colors { Color }
 import io
 import system
 import ./collection
 import ./design
 import ./motif { Motif }
 import ./nearby
+import ./palette { Palette }
+import ./picture
 import ./request { Request, Rounds, Stitches }
 import ./written
+import ./yoke { Yoke }
 
-// Stacks color motifs around a round yoke, and prints the pattern.
+// Stacks color motifs around a round yoke, prints the pattern and saves yoke.svg.
 data Options {
-  motifs: cli.File?,   // a collection of motifs, in place of the built-in one
-  chest: Stitches,     // stitches at the base of the yoke, body and sleeves together
-  neck: Stitches,      // stitches at the neck
-  depth: Rounds,       // rounds from the chest to the neck
-  max_run: Stitches,   // the longest run allowed in one color
-  variation: Int = 1,  // another number favors other motifs
+  motifs: cli.File?,          // a collection of motifs, in place of the built-in one
+  chest: Stitches,            // stitches at the base of the yoke, body and sleeves together
+  neck: Stitches,             // stitches at the neck
+  depth: Rounds,              // rounds from the chest to the neck
+  max_run: Stitches,          // the longest run allowed in one color
+  variation: Int = 1,         // another number favors other motifs
+  main: YarnColor?,           // the main color, as in CSS (cream by default)
+  contrast: List<YarnColor>,  // a contrast color; give several, and the bands take turns
+  out: cli.File?,             // the folder to save in (this one by default)
 } where neck <= chest, "--neck can't be more than --chest"
 
-Options is cli.Cli { motifs as "MOTIFS" }
+Options is cli.Cli {
+  motifs as "MOTIFS",
+  main as "--main COLOR",
+  contrast as "--contrast COLOR",
+  out as "-o --out FOLDER"
+}
+
+type YarnColor = Color where it.alpha() == 255, "a yarn can't be transparent"
 
 // Each holds the message for the user.
 type Failure = no_fit(Text) | bad_input(Text) | not_written(Text)
@@ -52,6 +66,17 @@ fn as_options(request: Request) -> Text {
   "--chest {chest} --neck {neck} --depth {depth} --max-run {max_run}"
 }
 
+fn save_drawings(options: Options, yoke: Yoke) {
+  picture_file: Path = if options.out is some(out) { "{out.path()}/yoke.svg" } else { "yoke.svg" }
+  if options.motifs is some(motifs) and io.is_same_file(motifs.path(), picture_file) {
+    fail Failure.bad_input("a drawing would be saved over {motifs.text()}")
+  }
+
+  if options.out is some(out) { io.make_folders(out.path()) }
+  io.save(picture_file, picture.draw(yoke, Palette(options.main, options.contrast)))
+  io.print_error("Saved {picture_file}")
+}
+
 fn run(options: Options) {
   Options { chest, neck, depth, max_run, .. } = options
   request = Request { chest, neck, depth, max_run }
@@ -64,6 +89,7 @@ fn run(options: Options) {
 
   yoke = design.design(request, motifs, options.variation)
     else fail Failure.no_fit(no_fit_message(request, motifs))
+  save_drawings(options, yoke) catch io.Error(e) { fail Failure.not_written("{e}") }
   io.write_stdout(written.pattern(yoke)) catch e { fail Failure.not_written("{e}") }
 }
 

@@ -1,5 +1,5 @@
 // These tests run the real main on a simulated machine.
-import server/scenarios { CommandResult, run_command }
+import server/scenarios { CommandResult, read_file, run_command, write_file }
 
 const sweater = "--chest 288 --neck 96 --depth 56 --max-run 5"
 
@@ -43,15 +43,18 @@ test "a bad collection is refused" with scenarios {
   })
 }
 
-test "bad counts are refused" with scenarios {
+test "bad options are refused" with scenarios {
   with_tool(() => {
-    for (counts, option) in [
+    mistakes: List<(Text, Text)> = [
       ("--chest 96 --neck 97 --depth 56 --max-run 5", "--neck can't be more than --chest"),
       ("--chest 2001 --neck 96 --depth 56 --max-run 5", "--chest"),
       ("--chest 288 --neck 96 --depth 0 --max-run 5", "--depth"),
       ("--chest 288 --neck 96 --depth 56", "--max-run"),
-    ] {
-      outcome = run_command(counts)
+      ("{sweater} --main fluffy", "--main"),
+      ("{sweater} --contrast transparent", "--contrast"),
+    ]
+    for (arguments, option) in mistakes {
+      outcome = run_command(arguments)
       expect outcome.exit_code == 2 and outcome.stderr.contains(option)
     }
   })
@@ -63,6 +66,31 @@ test "when nothing fits, counts that do are offered" with scenarios {
     offered = "--chest 48 --neck 40 --depth 6 --max-run 2"
     stderr = "No stack of bands fits {asked}.\nThese work:\n  {offered}\n"
     expect run_command("wide.txt {asked}") == CommandResult { exit_code: 1, stderr }
+    expect read_file("yoke.svg") is none
     expect run_command("wide.txt {offered}").exit_code == 0
+  })
+}
+
+test "the picture is saved in the folder and colors that were asked for" with scenarios {
+  with_tool(() => {
+    expect run_command("{sweater} -o new/folder --main black --contrast #ffaa00").exit_code == 0
+    svg = read_file("new/folder/yoke.svg") else panic("it wasn't saved")
+    expect svg.contains("#000000") and svg.contains("#ffaa00") and read_file("yoke.svg") is none
+  })
+}
+
+test "the collection is never saved over" with scenarios {
+  with_tool(() => {
+    name = "yoke.svg"
+    write_file(name, "checks\n#.\n.#\n")
+    expect run_command("{name} {sweater}") == refusal("a drawing would be saved over {name}")
+    expect read_file(name) == "checks\n#.\n.#\n"
+  })
+}
+
+test "a drawing that can't be saved is reported" with scenarios {
+  with_tool(() => {
+    outcome = run_command("{sweater} -o mine.txt")
+    expect outcome.exit_code == 3 and outcome.stdout == "" and outcome.stderr.contains("mine.txt")
   })
 }

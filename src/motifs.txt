@@ -135,7 +135,7 @@ snowflakes
 
 roses
 #...#...#...
-.#..##.##..#
+#...##.##...
 #...##.##...
 .###.#.#.###
 ..###.#.###.
@@ -143,7 +143,7 @@ roses
 ..###.#.###.
 .###.#.#.###
 #...##.##...
-.#..##.##..#
+#...##.##...
 #...#...#...
 
 noughts and crosses
@@ -157,7 +157,7 @@ noughts and crosses
 
 stars
 #...#.....#...
-.#..##...##..#
+#...##...##...
 #...###.###...
 .####.#.#.####
 ..####.#.####.
@@ -165,5 +165,5 @@ stars
 ..####.#.####.
 .####.#.#.####
 #...###.###...
-.#..##...##..#
+#...##...##...
 #...#.....#...

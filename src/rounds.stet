@@ -12,6 +12,13 @@ pub data Round { number: Int, repeat: List<Stitch>, times: Int }
 // One plain round, or all the rounds of a band. Bands are numbered from 1, at the chest.
 pub type Part = plain(Round) | band(number: Int, band: Band, rounds: List<Round>)
 
+pub fn Part.rounds(self) -> List<Round> {
+  match self {
+    :plain(round) => [round]
+    :band(_, _, rounds) => rounds
+  }
+}
+
 // The stitches on the needle after the round.
 pub fn Round.stitches(self) -> Int { @repeat.size * @times }
 
