@@ -2,6 +2,7 @@ import cli
 import colors { Color }
 import io
 import system
+import ./chart
 import ./collection
 import ./design
 import ./motif { Motif }
@@ -12,7 +13,7 @@ import ./request { Request, Rounds, Stitches }
 import ./written
 import ./yoke { Yoke }
 
-// Stacks color motifs around a round yoke, prints the pattern and saves yoke.svg.
+// Stacks color motifs around a round yoke, prints the pattern, and saves yoke.svg and chart.svg.
 data Options {
   motifs: cli.File?,          // a collection of motifs, in place of the built-in one
   chest: Stitches,            // stitches at the base of the yoke, body and sleeves together
@@ -68,13 +69,18 @@ fn as_options(request: Request) -> Text {
 
 fn save_drawings(options: Options, yoke: Yoke) {
   picture_file: Path = if options.out is some(out) { "{out.path()}/yoke.svg" } else { "yoke.svg" }
-  if options.motifs is some(motifs) and io.is_same_file(motifs.path(), picture_file) {
-    fail Failure.bad_input("a drawing would be saved over {motifs.text()}")
+  chart_file: Path = if options.out is some(out) { "{out.path()}/chart.svg" } else { "chart.svg" }
+  if options.motifs is some(motifs) {
+    if io.is_same_file(motifs.path(), picture_file) or io.is_same_file(motifs.path(), chart_file) {
+      fail Failure.bad_input("a drawing would be saved over {motifs.text()}")
+    }
   }
 
+  palette = Palette(options.main, options.contrast)
   if options.out is some(out) { io.make_folders(out.path()) }
-  io.save(picture_file, picture.draw(yoke, Palette(options.main, options.contrast)))
-  io.print_error("Saved {picture_file}")
+  io.save(picture_file, picture.draw(yoke, palette))
+  io.save(chart_file, chart.draw(yoke, palette))
+  io.print_error("Saved {picture_file} and {chart_file}")
 }
 
 fn run(options: Options) {

@@ -71,17 +71,19 @@ test "when nothing fits, counts that do are offered" with scenarios {
   })
 }
 
-test "the picture is saved in the folder and colors that were asked for" with scenarios {
+test "the drawings are saved in the folder and colors that were asked for" with scenarios {
   with_tool(() => {
     expect run_command("{sweater} -o new/folder --main black --contrast #ffaa00").exit_code == 0
-    svg = read_file("new/folder/yoke.svg") else panic("it wasn't saved")
-    expect svg.contains("#000000") and svg.contains("#ffaa00") and read_file("yoke.svg") is none
+    for name in ["yoke.svg", "chart.svg"] {
+      svg = read_file("new/folder/{name}") else panic("it wasn't saved")
+      expect svg.contains("#000000") and svg.contains("#ffaa00") and read_file(name) is none
+    }
   })
 }
 
 test "the collection is never saved over" with scenarios {
   with_tool(() => {
-    name = "yoke.svg"
+    name = each("yoke.svg", "chart.svg")
     write_file(name, "checks\n#.\n.#\n")
     expect run_command("{name} {sweater}") == refusal("a drawing would be saved over {name}")
     expect read_file(name) == "checks\n#.\n.#\n"

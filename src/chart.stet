@@ -1,0 +1,168 @@
+// The working chart: one wedge, read from the bottom up and from right to left. It has a square for
+// each stitch that a round makes, so it steps in from the left as the yoke narrows.
+import colors { Color }
+import markup
+import ./palette { Palette, hex }
+import ./rounds { Part, Round, Stitch }
+import ./written
+import ./yoke { Yoke }
+
+const cell = 20
+const margin = 30
+const grid_top = 96
+const labels_offset = 44  // From the grid's right edge, past the round numbers.
+const line_height = 20
+const note_chars = 84
+const char_width = 7  // A generous guess, for sizing the page.
+
+data Grid { columns: Int, rounds: Int }
+
+fn Grid.right(self) -> Int { margin + @columns * cell }
+
+fn Grid.bottom(self) -> Int { grid_top + @rounds * cell }
+
+// The left edge of a stitch, counted from 1 at the right.
+fn Grid.x(self, stitch: Int) -> Int { @right() - stitch * cell }
+
+// The top edge of a round.
+fn Grid.y(self, round: Int) -> Int { @bottom() - round * cell }
+
+pub fn draw(yoke: Yoke, palette: Palette) -> Text {
+  grid = Grid { columns: yoke.request.chest / yoke.wedges, rounds: yoke.request.depth }
+  parts = rounds.parts(yoke)
+  var squares = List<Html>(), marks = List<Html>(), notes = reading_notes(yoke)
+  var width = 2 * margin + note_chars * char_width
+  for part in parts {
+    contrast = if part is :band(number, _, _) { palette.contrast(number) } else { palette.main }
+    for round in part.rounds() {
+      if round.in_one_wedge(yoke.wedges) is some(stitches) {
+        squares.push(grid.row(round, stitches, palette.main, contrast))
+      } else {
+        squares.push(grid.uncharted_row(round, round.stitches().ceil_div(yoke.wedges)))
+        notes.push("Round {round.number}, once around: {written.plain_words(round)}.")
+      }
+    }
+
+    label = label_for(part, yoke.wedges)
+    marks.push(grid.mark(part, label))
+    width = max(width, grid.right() + labels_offset + label.char_count() * char_width + margin)
+  }
+
+  key_top = grid.bottom() + 2 * cell
+  lines = notes.flat_map(note => written.wrapped(note, note_chars))
+  notes_top = key_top + 2 * cell + 8
+  note_lines =
+    List.filled_by(lines.size, at => text(margin, notes_top + at * line_height, lines[at]))
+  height = notes_top + lines.size * line_height + margin
+  svg: Html = """
+    <svg xmlns="http://www.w3.org/2000/svg" width="{width}" height="{height}"
+      viewBox="0 0 {width} {height}" font-family="sans-serif" font-size="13" fill="#222">
+    <title>Round yoke chart</title>
+    <rect width="{width}" height="{height}" fill="#fff"/>
+    <text x="{margin}" y="44" font-size="20" font-weight="bold">Round yoke: one wedge</text>
+    {text(margin, 68, written.summary(yoke))}{squares}{marks}{grid.stitch_numbers()}
+    {key(key_top, palette)}{note_lines}</svg>
+
+    """
+  svg.xml()
+}
+
+fn reading_notes(yoke: Yoke) -> List<Text> {
+  [
+    "Knit from the bottom up, and read every round from right to left.",
+    "Work each row of the chart {yoke.wedges} times to make one round.",
+  ]
+}
+
+fn label_for(part: Part, wedges: Int) -> Text {
+  match part {
+    :band(_, band, _) => "{band.motif.name}: {written.band_counts(band)}"
+    :plain(round) if round.decrease_count() == 0 => ""
+    :plain(round) => {
+      change = "decrease {round.decrease_count()}, to {round.stitches()} sts"
+      if round.in_one_wedge(wedges) is none { "{change} (see below)" } else { change }
+    }
+  }
+}
+
+fn Grid.row(self, round: Round, stitches: [Stitch], main: Color, contrast: Color) -> Html {
+  squares = List.filled_by(stitches.size, at => {
+    color = if stitches[at] is :contrast { contrast } else { main }
+    square(@x(at + 1), @y(round.number), stitches[at], color)
+  })
+
+  """
+    <g id="round-{round.number}">{squares}{@round_number(round)}</g>
+
+    """
+}
+
+fn Grid.uncharted_row(self, round: Round, columns: Int) -> Html {
+  """
+    <g id="round-{round.number}"><rect x="{@x(columns)}" y="{@y(round.number)}" width="{columns * cell}"
+      height="{cell}" fill="#e4e4e4" stroke="#888" stroke-dasharray="3"/>{@round_number(round)}</g>
+
+    """
+}
+
+fn Grid.round_number(self, round: Round) -> Html {
+  small_number(@right() + 16, @y(round.number) + 14, round.number)
+}
+
+fn Grid.stitch_numbers(self) -> List<Html> {
+  List.filled_by(@columns, at => small_number(@x(at + 1) + cell / 2, @bottom() + 14, at + 1))
+}
+
+// Labels a part. A band also gets a bracket, and a box around its first repeat.
+fn Grid.mark(self, part: Part, label: Str) -> Html {
+  if label.is_empty() { return "" }
+  part_rounds = part.rounds()
+  height = part_rounds.size * cell
+  top = @y(part_rounds[0].number) + cell - height
+  words = text(@right() + labels_offset, top + height / 2 + 4, label)
+  :band(_, band, _) = part else return words
+  width = band.motif.width()
+  """
+    <rect x="{@x(width)}" y="{top}" width="{width * cell}" height="{height}" fill="none"
+      stroke="#e6007e" stroke-width="2.5"/>
+    <path d="M{@right() + 31} {top + 2}h5v{height - 4}h-5" fill="none" stroke="#888"/>
+    <g font-weight="bold">{words}</g>
+
+    """
+}
+
+fn key(top: Int, palette: Palette) -> Html {
+  samples = [
+    square(margin, top, :main, palette.main),
+    text(margin + 28, top + 14, "knit in MC"),
+    square(margin + 130, top, :contrast, palette.contrast(1)),
+    text(margin + 158, top + 14, "knit in CC"),
+    square(margin + 260, top, :k2tog, palette.main),
+    text(margin + 288, top + 14, "k2tog in MC"),
+    text(margin + 428, top + 14, "one repeat"),
+  ]
+  """
+    {samples}<rect x="{margin + 400}" y="{top}" width="{cell}" height="{cell}" fill="none"
+      stroke="#e6007e" stroke-width="2.5"/>
+    """
+}
+
+// A contrast stitch has a dot as well as its color, so that the chart can be printed in gray.
+fn square(x: Int, y: Int, stitch: Stitch, color: Color) -> Html {
+  (lightness, _, _) = color.to_oklab()
+  ink = if lightness > 0.6 { "#222" } else { "#fff" }
+  symbol: Html = match stitch {
+    :main => ""
+    :contrast => "<circle cx='{x + cell / 2}' cy='{y + cell / 2}' r='2' fill='{ink}'/>"
+    :k2tog =>
+      "<path d='M{x + 4} {y + 16}l12-12m-6 6l6 6' fill='none' stroke='{ink}' stroke-width='1.6'/>"
+  }
+
+  "<rect x='{x}' y='{y}' width='{cell}' height='{cell}' fill='{hex(color)}' stroke='#999'/>{symbol}"
+}
+
+fn text(x: Int, y: Int, words: Str) -> Html { "<text x='{x}' y='{y}'>{words}</text>\n" }
+
+fn small_number(x: Int, y: Int, number: Int) -> Html {
+  "<text x='{x}' y='{y}' font-size='10' text-anchor='middle'>{number}</text>"
+}

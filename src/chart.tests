@@ -1,0 +1,36 @@
+import ./design
+import ./request { Request }
+import ./samples { drawn, small_yoke }
+
+// One round's squares as they look from left to right, with # for a dot and / for a k2tog.
+fn squares_in(svg: Str, number: Int) -> Text {
+  line = svg.lines().first_where(each_line => each_line.contains("id=\"round-{number}\""))
+    else panic("no such round")
+  marks = line.split_text("<rect")[1..].map(square => if square.contains("<circle") {
+    "#"
+  } else if square.contains("<path") {
+    "/"
+  } else {
+    "."
+  })
+
+  marks.reversed().join("")
+}
+
+test "the chart shows motifs as they were drawn, with the decreases between them" {
+  svg = draw(small_yoke(), Palette())
+  expect [8, 7, 6, 5, 4, 3, 2].map(round => squares_in(svg, round))
+    == ["../..", ".#..#.", "../...", ".../...", "##..##..", "#...#...", "........"]
+}
+
+test "a round that differs from wedge to wedge is written out" {
+  svg = draw(small_yoke(), Palette())
+  expect svg.contains("Round 1, once around: (k8, k2tog, k7) 2 times; 32 sts remain.")
+  expect svg.contains("Round 9, once around: k9, k2tog, k9; 19 sts remain.")
+}
+
+test "a motif's name can't break the drawing" {
+  request = Request { chest: 24, neck: 24, depth: 3, max_run: 5 }
+  yoke = design.design(request, [drawn("<b> & co", "#.")], 1) else panic("no stack fits")
+  expect draw(yoke, Palette()).contains("&lt;b&gt; &amp; co: 12 repeats of 2 = 24 sts")
+}
