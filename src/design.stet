@@ -22,6 +22,9 @@ const tall_rounds = 5
 // Narrow wedges make a smaller chart, and line the bands up more often.
 const wedge_stitch_cost = 0.25
 
+// A round that takes up odd stitches can't be charted, so wedges that need none are preferred.
+const odd_round_cost = 3.5
+
 // A variation dislikes each motif by up to this much.
 const dislike_cost = 3.0
 
@@ -49,8 +52,9 @@ fn best_stack(request: Request, motifs: [Motif], variation: Int) -> Finished? {
 
   // Narrow wedges are quick to search, and what they find rules out most of the wide ones.
   for frame in stack.frames(request).reversed() {
-    frame_cost = wedge_stitch_cost * F64(frame.bottom)
-    if not improves(best, frame_cost) { break }
+    odd_rounds = request.depth - frame.rounds
+    frame_cost = wedge_stitch_cost * F64(frame.bottom) + odd_round_cost * F64(odd_rounds)
+    if not improves(best, frame_cost) { continue }
 
     var routes = Routes(request, frame, motifs)
     if routes.least_cost() is none { continue }

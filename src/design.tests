@@ -70,3 +70,8 @@ test "a motif that was drawn off center is lined up" {
   :band(band) = yoke.sections[1] else panic("the second round is the band")
   expect band.motif == drawn("spot", "..#...")
 }
+
+test "wedges that divide both counts are preferred" {
+  yoke = design(sweater, collection.built_in, each(1..=3)) else panic("no stack fits")
+  expect sweater.chest % yoke.wedges == 0 and sweater.neck % yoke.wedges == 0
+}
