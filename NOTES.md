@@ -13,3 +13,12 @@
 4. I never carry a yarn behind more stitches than I allowed, even where one repeat meets the next.
 5. I'm told that nothing fits only when nothing does, and any counts that I'm offered work.
 6. The picture, the chart and the written rounds all show the same yoke.
+
+## Other rules that a user would notice
+- The yoke is knitted from the chest up, with k2tog as the only decrease. It never increases, so a neck that's larger than the chest is refused.
+- Among the stacks that fit, the choice favors a close fit, narrow wedges, no odd stitches, two plain rounds between bands, tall and short motifs in turn, and no motif twice. It's a good stack, and not always the best one. The same input always gives the same stack.
+- A symmetrical motif's repeat is turned to start on the mirror line nearest to its edge, so that the bands line up to within half a stitch. Other motifs start as they were drawn.
+- A motif needs both colors, and a name that no other has.
+- The offers are up to three pairs of chest and neck counts, within 24 stitches in all, and the nearest depth. If there are none, all three are changed by up to three tenths. The shortest longer run that would work is offered too. There may be no offer at all.
+- The yarns are cream, with navy and rust in turn, unless others are given.
+- The drawings replace any earlier `yoke.svg` and `chart.svg`, but never the collection. The pattern goes to standard output, and all else to standard error.
