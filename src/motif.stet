@@ -33,11 +33,7 @@ fn run_from(row: Row, start: Size) -> Int {
   claim row[(start + result) % row.size] != row[start]
 
   var end = start + 1
-  while row[end % row.size] == row[start] {
-    invariant end > start and is_run(row, start, end - start)
-
-    end += 1
-  }
+  while row[end % row.size] == row[start] { end += 1 }
 
   end - start
 }
