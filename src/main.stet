@@ -21,7 +21,7 @@ data Options {
   depth: Rounds,              // rounds from the chest to the neck
   max_run: Stitches,          // the longest run allowed in one color
   variation: Int = 1,         // another number favors other motifs
-  main: YarnColor?,           // the main color, as in CSS (cream by default)
+  main: YarnColor?,           // the main color, as in CSS (#f4ecdc by default)
   contrast: List<YarnColor>,  // a contrast color; give several, and the bands take turns
   out: cli.File?,             // the folder to save in (this one by default)
 } where neck <= chest, "--neck can't be more than --chest"
