@@ -10,9 +10,28 @@ pub table Step | uses: Int {
 // since more than that puckers.
 pub fn fewest_after_round(stitches: Size) -> Size { stitches - stitches / 3 }
 
+// Whether one plain round can turn `before` stitches into `after`.
+pub spec fn is_gentle(before: Int, after: Int) -> Bool {
+  after <= before and 3 * after >= 2 * before
+}
+
+// What's left when each of `rounds` rounds takes away all that it may.
+pub spec fn shrunk(stitches: Int, rounds: Int) -> Int {
+  claim if stitches >= 0 { 0 <= result <= stitches }
+
+  if rounds <= 0 { stitches } else { shrunk(stitches - stitches / 3, rounds - 1) }
+}
+
 pub fn fewest_after(stitches: Size, rounds: Size) -> Size {
+  claim result == shrunk(stitches, rounds)
+
   var left = stitches
-  for _ in 0..rounds { left = fewest_after_round(left) }
+  for done in 0..rounds {
+    invariant shrunk(left, rounds - done) == shrunk(stitches, rounds)
+
+    left = fewest_after_round(left)
+  }
+
   left
 }
 
@@ -20,14 +39,31 @@ pub fn fewest_after(stitches: Size, rounds: Size) -> Size {
 // as evenly as the limit on a round allows.
 pub fn taper(from: Size, to: Size, rounds: Size) -> List<Size> {
   require fewest_after(from, rounds) <= to <= from
+  claim result.size == rounds
+  claim if rounds > 0 { is_gentle(from, result[0]) and result[rounds - 1] == to }
+  claim every at in 1..rounds { is_gentle(result[at - 1], result[at]) }
+  claim every count in result { to <= count <= from }
 
   var counts = List<Size>(), stitches = from
   for later in reverse 0..rounds {
+    invariant counts.size == rounds - later
+    invariant shrunk(stitches, later) <= to <= stitches <= from
+    invariant stitches == (counts.last() else from)
+    invariant if counts.size > 0 { is_gentle(from, counts[0]) }
+    invariant every at in 1..counts.size { is_gentle(counts[at - 1], counts[at]) }
+    invariant every count in counts { to <= count <= from }
+
+    spec before = stitches
     share = (stitches - to).ceil_div(later + 1)
     stitches = max(stitches - share, fewest_after_round(stitches))
 
     // Later rounds are smaller, and may not have room for an equal share.
-    while fewest_after(stitches, later) > to { stitches -= 1 }
+    while fewest_after(stitches, later) > to {
+      invariant to <= stitches and is_gentle(before, stitches)
+
+      stitches -= 1
+    }
+
     counts.push(stitches)
   }
 
