@@ -72,9 +72,10 @@ pub fn Motif.is_allowed(self, max_run: Stitches) -> Bool {
 pub fn Motif.centered(self) -> Motif {
   width = @width()
   for distance in 0..=width / 2 {
-    for start in [distance, -distance] {
-      if @mirrors_about(2 * start) or @mirrors_about(2 * start - 1) {
-        first = start.floor_mod(width)
+    // The edge is half a stitch before the middle of the first stitch.
+    for line in [-1 + distance, -1 - distance] {
+      if @mirrors_about(line) {
+        first = line.ceil_div(2).floor_mod(width)
         return Motif { name: @name, rows: @rows.map(row => row[first..] + row[..first]) }
       }
     }

@@ -43,9 +43,44 @@ test "a motif that starts on a mirror line, or has none, stays as it was drawn" 
   expect motif.centered() == motif
 }
 
+test "a figure that was drawn whole isn't cut in two" {
+  cross = motif_of([".#..", "###.", ".#.."])
+  expect cross.centered() == motif_of(["..#.", ".###", "..#."])
+}
+
 test "turning a motif leaves the same fabric" (yarns: List<Yarn>) {
   row: Row = [Yarn.contrast] + yarns.first_items(12)
   turned = Motif { name: "sample", rows: [row] }.centered().rows[0]
   expect turned.size == row.size
   expect List.filled_by(row.size, at => row[at..] + row[..at]).has(turned)
+}
+
+// Tries every stitch as the first. A repeat that reads the same backward has a mirror line on its
+// edge, and one that does so after its first stitch has one through that.
+fn centered_by_hand(motif: Motif) -> Motif {
+  width = motif.width()
+  var options = List<(Int, Motif)>()
+  for step in 0..2 * width {
+    start = if step % 2 == 0 { -step / 2 } else { (step + 1) / 2 }
+    rows: List<Row> =
+      motif.rows.map(row => copy (row + row + row)[width + start..2 * width + start])
+    turned = Motif { name: motif.name, rows }
+    if rows.all(row => row == row.reversed()) { options.push(((2 * start).abs(), turned)) }
+    if rows.all(row => row[1..] == row[1..].reversed()) {
+      options.push(((2 * start + 1).abs(), turned))
+    }
+  }
+
+  options.min_by(((half_stitches, _)) => half_stitches).map(((_, turned)) => turned) else motif
+}
+
+test "every small motif is turned to its nearest mirror line, with its rows in step" {
+  (width, height) = each((1, 3), (2, 3), (3, 3), (4, 3), (5, 2), (6, 2), (11, 1), (12, 1))
+  for bits in 0..1 << (width * height) {
+    yarns = List.filled_by(width * height, at => Yarn.all[(bits >> at) & 1])
+    rows: List<Row> = List.filled_by(height, at => copy yarns[at * width..(at + 1) * width])
+    motif = Motif { name: "sample", rows }
+    expect motif.centered() == centered_by_hand(motif)
+    expect motif.centered().longest_run() == motif.longest_run()
+  }
 }
