@@ -3,7 +3,7 @@
 // time, and charges them for repeating themselves. Every draft can be finished, so none is a dead
 // end.
 import random
-import ./motif { Motif }
+import ./motif { Motif, is_turn_of }
 import ./request { Request }
 import ./routes { Choice, Place, Routes }
 import ./stack { Frame, Stack, Tier }
@@ -39,6 +39,15 @@ data Finished { stack: Stack, cost: F64 }
 // Returns none if no stack fits. Each variation favors different motifs.
 pub fn design(request: Request, collection: [Motif], variation: Int) -> Yoke? {
   claim if result is some(yoke) { yoke.request == request }
+
+  // Every band is one of the knitter's own motifs, stitch for stitch.
+  claim if result is some(yoke) {
+    every section in yoke.sections {
+      if section is :band(band) {
+        any motif in collection { is_turn_of(band.motif, motif) }
+      }
+    }
+  }
 
   motifs =
     collection.filter(motif => motif.is_allowed(request.max_run)).map(motif => motif.centered())

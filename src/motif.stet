@@ -65,31 +65,111 @@ pub fn Motif.is_allowed(self, max_run: Stitches) -> Bool {
   @longest_run() <= max_run
 }
 
+// Whether `turned` is the same motif, with every row started `first` stitches further on.
+pub spec fn is_turned_by(turned: Motif, motif: Motif, first: Int) -> Bool {
+  turned.name == motif.name
+    and turned.rows.size == motif.rows.size
+    and turned.width() == motif.width()
+    and every number, row in motif.rows {
+      every at in 0..row.size {
+        turned.rows[number][at] == row[(first + at).floor_mod(row.size)]
+      }
+    }
+}
+
+// Whether the two knit the same fabric, and differ at most in where the repeat starts.
+pub spec fn is_turn_of(turned: Motif, motif: Motif) -> Bool {
+  any first in 0..motif.width() { is_turned_by(turned, motif, first) }
+}
+
+// The line's position is in half stitches, from the middle of the first stitch.
+pub spec fn is_mirror(motif: Motif, line: Int) -> Bool {
+  every row in motif.rows {
+    every at in 0..row.size { row[at] == row[(line - at).floor_mod(row.size)] }
+  }
+}
+
 // Turns a symmetrical motif so that its repeat starts on a mirror line: either the middle of its
 // first stitch, or the edge before that. Every band then mirrors about the same lines of the yoke.
 // The line that's nearest to the edge of the chart is used, so a figure that was drawn whole stays
 // so.
 pub fn Motif.centered(self) -> Motif {
-  width = @width()
-  for distance in 0..=width / 2 {
-    // The edge is half a stitch before the middle of the first stitch.
-    for line in [-1 + distance, -1 - distance] {
-      if @mirrors_about(line) {
-        first = line.ceil_div(2).floor_mod(width)
-        return Motif { name: @name, rows: @rows.map(row => row[first..] + row[..first]) }
-      }
-    }
+  claim is_turn_of(result, self)
+  claim if any line in 0..@width() { is_mirror(self, line) } {
+    is_mirror(result, 0) or is_mirror(result, -1)
+  } else {
+    result == self
   }
 
-  self
+  line = @nearest_mirror() else {
+    prove is_turned_by(self, self, 0)
+    return self
+  }
+
+  first = line.ceil_div(2).floor_mod(@width())
+  turned = Motif { name: @name, rows: @rows.map(row => row[first..] + row[..first]) }
+  prove is_turned_by(turned, self, first)
+  proof mirror_turns_too(turned, self, line, line.ceil_div(2))
+  turned
 }
 
-// The line's position is in half stitches, from the middle of the first stitch.
+fn Motif.nearest_mirror(self) -> Int? {
+  claim match result {
+    some(line) => is_mirror(self, line) and any same in 0..@width() { is_mirror(self, same) }
+    none => every line in 0..@width() { not is_mirror(self, line) }
+  }
+
+  for distance in 0..@width() / 2 + 1 {
+    invariant every line in -distance..distance - 1 { not is_mirror(self, line) }
+
+    // The edge is half a stitch before the middle of the first stitch.
+    (inside, outside) = (-1 + distance, -1 - distance)
+    proof mirror_comes_again(self, inside + @width())
+    proof mirror_comes_again(self, outside + @width())
+    if @mirrors_about(inside) { return inside }
+    if @mirrors_about(outside) { return outside }
+  }
+
+  prove every line in 0..@width() { not is_mirror(self, line) } by {
+    mirror_comes_again(self, line)
+  }
+
+  none
+}
+
 fn Motif.mirrors_about(self, line: Int) -> Bool {
+  claim result == is_mirror(self, line)
+
   for at in 0..@width() {
     opposite = (line - at).floor_mod(@width())
     if @rows.any(row => row[at] != row[opposite]) { return false }
   }
 
   true
+}
+
+// Mirror lines are half a repeat apart.
+proof fn mirror_comes_again(motif: Motif, line: Int) {
+  claim is_mirror(motif, line) == is_mirror(motif, line - motif.width())
+}
+
+proof fn mirror_turns_too(turned: Motif, motif: Motif, line: Int, start: Int) {
+  require is_turned_by(turned, motif, start.floor_mod(motif.width())), is_mirror(motif, line)
+  claim is_mirror(turned, line - 2 * start)
+
+  width = motif.width()
+  prove every number, row in turned.rows {
+    every at in 0..width { row[at] == row[(line - 2 * start - at).floor_mod(width)] }
+  } by {
+    same_opposite(width, line, start, at)
+    from = (start.floor_mod(width) + at).floor_mod(width)
+    prove row[at] == motif.rows[number][from]
+    prove motif.rows[number][from] == motif.rows[number][(line - from).floor_mod(width)]
+  }
+}
+
+proof fn same_opposite(width: Int, line: Int, start: Int, at: Int) {
+  require width > 0
+  claim (start.floor_mod(width) + (line - 2 * start - at).floor_mod(width)).floor_mod(width)
+    == (line - (start.floor_mod(width) + at).floor_mod(width)).floor_mod(width)
 }

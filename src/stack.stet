@@ -42,14 +42,23 @@ pub fn frames(request: Request) -> List<Frame> {
   found
 }
 
+pub spec fn uses_only(sections: [Section], motifs: [Motif]) -> Bool {
+  every section in sections {
+    if section is :band(band) { motifs.has(band.motif) }
+  }
+}
+
 // Fills the rounds around the bands with plain ones, which share the decreases.
 pub fn Stack.lay_out(self, request: Request, motifs: [Motif]) -> Yoke {
   claim result.request == request
+  claim uses_only(result.sections, motifs)
 
   Frame { wedges, bottom, top, rounds, .. } = @frame
   var sections = List<Section>(), round = 0, stitches = bottom
   sections.append(evening_out(request.chest, bottom * wedges))
   for tier in @tiers {
+    invariant uses_only(sections, motifs)
+
     motif = motifs[tier.motif]
     sections.append(@frame.plain_rounds(stitches, tier.stitches, tier.round - round))
     sections.push(:band(Band { motif, stitches: tier.stitches * wedges }))
@@ -67,6 +76,8 @@ fn evening_out(before: Int, after: Int) -> List<Section> {
 }
 
 fn Frame.plain_rounds(self, from: Int, to: Int, rounds: Int) -> List<Section> {
+  claim every section in result { section is :plain(_) }
+
   var sections = List<Section>(), before = from
   for after in shaping.taper(from, to, rounds) {
     sections.push(:plain(Plain { before: before * @wedges, after: after * @wedges }))
