@@ -70,6 +70,10 @@ pub fn taper(from: Size, to: Size, rounds: Size) -> List<Size> {
   counts
 }
 
+pub spec fn is_even_share(steps: [Step], before: Int, after: Int) -> Bool {
+  -after <= 2 * (steps.sum(step => step.uses) * after - steps.size * before) <= after
+}
+
 // Returns the steps of a round that turns `before` stitches into `after`. Each decrease is in the
 // middle of its share of the round, so that the round doesn't pull to one side.
 pub fn spread(before: Size, after: Size) -> List<Step> {
@@ -77,11 +81,15 @@ pub fn spread(before: Size, after: Size) -> List<Step> {
   claim result.size == after
   claim result.sum(step => step.uses) == before
 
+  // All along the round, the decreases so far are within half of one of an even share.
+  claim every made in 0..=after { is_even_share(result[..made], before, after) }
+
   lost = before - after
   var steps = List<Step>(), owed = (after - 1) / 2
   for made in 0..after {
     invariant steps.size == made and 0 <= owed < after
     invariant (steps.sum(step => step.uses) - made) * after + owed == made * lost + (after - 1) / 2
+    invariant every upto in 0..=made { is_even_share(steps[..upto], before, after) }
 
     owed += lost
     if owed >= after {
