@@ -1,7 +1,7 @@
 // A yoke stitch by stitch. The written pattern, the chart and the picture all read these rounds.
 import ./motif { Row, Yarn, floats_past }
-import ./request { Stitches }
-import ./shaping
+import ./request { Request, Stitches }
+import ./shaping { is_gentle }
 import ./yoke { Band, Plain, Section, Yoke, is_knittable, is_spacer, rounds_below }
 
 // A k2tog is in the main color.
@@ -66,6 +66,29 @@ pub spec fn knits(part: Part, yoke: Yoke, at: Int) -> Bool {
   }
 }
 
+// Whether a knitter who starts with the chest's stitches can work these rounds one after another.
+// This doesn't look at the yoke, but only at what's on her needle.
+pub spec fn can_follow(rounds: [Round], request: Request) -> Bool {
+  every at, round in rounds {
+    round.number == at + 1
+      and used_by(round) == on_the_needle(rounds[..at], request)
+      and lies_flat(round, request.max_run)
+  }
+}
+
+pub spec fn on_the_needle(knitted: [Round], request: Request) -> Int {
+  if knitted.size == 0 { request.chest } else { made_by(knitted[knitted.size - 1]) }
+}
+
+// It neither puckers, nor carries a yarn too far, nor decreases among colored stitches.
+pub spec fn lies_flat(round: Round, max_run: Int) -> Bool {
+  is_gentle(used_by(round), made_by(round))
+    and not floats_past(round.repeat.map(stitch => yarn_of(stitch)), max_run)
+    and not (round.repeat.has(:contrast) and round.repeat.has(:k2tog))
+}
+
+pub spec fn all_rounds(parts: [Part]) -> [Round] { parts.flat_map(part => rounds_in(part)) }
+
 pub fn Part.rounds(self) -> List<Round> {
   claim result == rounds_in(self)
 
@@ -119,6 +142,11 @@ pub fn parts(yoke: Yoke) -> List<Part> {
   claim result.size == yoke.sections.size
   claim every at, part in result { knits(part, yoke, at) }
 
+  // Following them takes the knitter from her chest count to her neck count, in her depth.
+  claim can_follow(all_rounds(result), yoke.request)
+  claim all_rounds(result).size == yoke.request.depth
+  claim on_the_needle(all_rounds(result), yoke.request) == yoke.request.neck
+
   var parts = List<Part>(), number = 1, bands = 0
   for index, section in yoke.sections {
     invariant parts.size == index and number == rounds_below(yoke.sections, index) + 1
@@ -138,6 +166,8 @@ pub fn parts(yoke: Yoke) -> List<Part> {
     number += section.height()
   }
 
+  proof parts_join_up(parts, yoke, parts.size)
+  prove parts[..parts.size] == parts
   parts
 }
 
@@ -181,4 +211,42 @@ proof fn repeats_are_whole(band: Band, wedges: Stitches, max_run: Int) {
   in_wedge = band.stitches / wedges / width
   prove band.stitches == in_wedge * wedges * width
   prove band.repeats() == in_wedge * wedges
+}
+
+proof fn parts_join_up(parts: [Part], yoke: Yoke, count: Int) {
+  require parts.size == yoke.sections.size, 0 <= count <= parts.size
+  require every at, part in parts { knits(part, yoke, at) }
+  claim can_follow(all_rounds(parts[..count]), yoke.request)
+  claim all_rounds(parts[..count]).size == rounds_below(yoke.sections, count)
+  claim on_the_needle(all_rounds(parts[..count]), yoke.request)
+    == if count == 0 { yoke.request.chest } else { yoke.sections[count - 1].after() }
+
+  if count > 0 {
+    at = count - 1
+    parts_join_up(parts, yoke, at)
+    prove all_rounds(parts[..count]) == all_rounds(parts[..at]) + rounds_in(parts[at])
+    prove rounds_below(yoke.sections, count)
+      == rounds_below(yoke.sections, at) + yoke.sections[at].height()
+    part_follows_on(all_rounds(parts[..at]), parts[at], yoke, at)
+  }
+}
+
+proof fn part_follows_on(below: [Round], part: Part, yoke: Yoke, at: Int) {
+  require 0 <= at < yoke.sections.size, knits(part, yoke, at)
+  require can_follow(below, yoke.request), below.size == rounds_below(yoke.sections, at)
+  require on_the_needle(below, yoke.request) == yoke.sections[at].before()
+  claim can_follow(below + rounds_in(part), yoke.request)
+  claim rounds_in(part).size == yoke.sections[at].height()
+  claim on_the_needle(below + rounds_in(part), yoke.request) == yoke.sections[at].after()
+
+  section = yoke.sections[at]
+  prove is_knittable(section, yoke.wedges, yoke.request.max_run)
+  prove rounds_in(part).size == section.height()
+  prove every up, round in rounds_in(part) {
+    round.number == below.size + up + 1
+      and used_by(round) == section.before()
+      and made_by(round) == section.after()
+  }
+
+  prove every round in rounds_in(part) { lies_flat(round, yoke.request.max_run) }
 }
