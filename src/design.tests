@@ -12,12 +12,11 @@ fn names_for(request: Request, motifs: [Motif], variation: Int) -> List<Text> {
   band_names(design(request, motifs, variation) else panic("no stack fits"))
 }
 
-// Yoke.of checks the counts. This checks the rest of what README.md asks of a stack.
-fn check_against_model(job: Job) {
-  request = job.request()
-  found = design(request, job.motifs(), 1)
-  expect (found is not none) == model.fits(request, job.motifs())
-  yoke = found else return
+// Checks the shape by README.md's words, without Yoke's own rules. Returns whether a stack fits.
+fn check_against_model(request: Request, motifs: [Motif], variation: Int = 1) -> Bool {
+  found = design(request, motifs, variation)
+  expect (found is not none) == model.fits(request, motifs)
+  yoke = found else return false
   expect yoke.wedges >= 4 and not band_names(yoke).is_empty()
 
   var round = 0, plain_rounds = 0
@@ -41,12 +40,32 @@ fn check_against_model(job: Job) {
   }
 
   expect 1 <= plain_rounds <= 4
+  true
 }
 
-test "a yoke is designed whenever the model finds one" (job: Job) { check_against_model(job) }
+test "a yoke is designed whenever the model finds one" (job: Job) {
+  _ = check_against_model(job.request(), job.motifs())
+}
 
 test "the same holds for evenly spread jobs" {
-  for job in model.jobs(400) { check_against_model(job) }
+  for job in model.jobs(400) { _ = check_against_model(job.request(), job.motifs()) }
+}
+
+test "the same holds for a sweater, in any variation" (seed: Int, variation: Int) {
+  set_time_limit(120s)
+  job = model.sweater(seed)
+  _ = check_against_model(job.request, job.motifs, variation)
+}
+
+test "the model agrees on many sweaters that fit, and many that don't" {
+  set_time_limit(120s)
+  var fitting = 0
+  for seed in 0..500 {
+    job = model.sweater(seed)
+    if check_against_model(job.request, job.motifs, seed) { fitting += 1 }
+  }
+
+  expect 125 < fitting < 375
 }
 
 test "a motif whose run is too long only at its join is left out" {

@@ -1,7 +1,7 @@
 // A slow, plain statement of when a stack fits, written from README.md's words. It follows every
 // possible yoke a round at a time, and uses nothing of the search's.
 import random
-import ./motif { Motif }
+import ./motif { Motif, Row, Yarn }
 import ./request { Request }
 import ./samples { drawn }
 
@@ -14,7 +14,16 @@ pub fn is_near_the_curve(request: Request, round: Int, stitches: Int) -> Bool {
   0.9 * curve - 1e-9 <= F64(stitches) <= 1.25 * curve + 1e-9
 }
 
-pub fn fits(request: Request, motifs: [Motif]) -> Bool {
+// The motifs that have no overlong run when two repeats are knitted side by side.
+pub fn usable(collection: [Motif], max_run: Int) -> List<Motif> {
+  collection.filter(motif => motif.rows.all(row => {
+    runs = (row + row).chunks_by(yarn => yarn).map(run => run.size)
+    runs.size == 1 or runs.all(run => run <= max_run)
+  }))
+}
+
+pub fn fits(request: Request, collection: [Motif]) -> Bool {
+  motifs = usable(collection, request.max_run)
   for wedges in 4..=request.neck / 2 {
     if fits_in_wedges(request, motifs, wedges) { return true }
   }
@@ -34,8 +43,8 @@ fn fits_in_wedges(request: Request, motifs: [Motif], wedges: Int) -> Bool {
     is_at_neck = 0 <= spare < wedges and now.rounds + min(spare, 1) == request.depth
     if is_at_neck and now.has_band and now.plain > 0 { return true }
 
-    for lost in 0..=now.stitches / 3 {
-      if now.plain == 4 or lost % wedges != 0 { continue }
+    for lost in 0..=min(now.stitches / 3, spare) by wedges {
+      if now.plain == 4 { continue }
       pending.push(Progress {
         ..now,
         rounds: now.rounds + 1,
@@ -88,4 +97,36 @@ pub fn jobs(count: Size) -> List<Job> {
       others: [(bytes[5], bytes[6])],
     }
   })
+}
+
+// A job of a real sweater's size, from a baby's to a large one in fine yarn. It has few motifs, and
+// large ones, so that often nothing fits. Some have overlong runs.
+pub data Sweater { request: Request, motifs: List<Motif> }
+
+pub fn sweater(seed: Int) -> Sweater {
+  var rng = random.new(seed)
+  neck = 60 + rng.below(100)
+
+  // A yoke with few decreases has few counts to choose from.
+  chest = neck + rng.below(if rng.below(4) == 0 { 40 } else { 340 })
+  request = Request { chest, neck, depth: 20 + rng.below(71), max_run: 3 + rng.below(5) }
+  motifs = List.filled_by(1 + rng.below(4), at => random_motif(edit rng, "motif {at + 1}"))
+  Sweater { request, motifs }
+}
+
+fn random_motif(edit rng: random.Rng, name: Str) -> Motif {
+  (width, longest) = (2 + rng.below(23), 1 + rng.below(3))
+  rows = List.filled_by(1 + rng.below(18), _ => random_row(edit rng, width, longest))
+  Motif { name, rows }
+}
+
+// The runs are up to `longest` stitches long, or twice that across the join.
+fn random_row(edit rng: random.Rng, width: Int, longest: Int) -> Row {
+  var row = List<Yarn>(), color = rng.below(2)
+  while row.size < width {
+    row.grow_by(1 + rng.below(min(longest, width - 1)), Yarn.all[color])
+    color = 1 - color
+  }
+
+  row.first_items(width)
 }
