@@ -35,21 +35,93 @@ fn distance(one: Request, other: Request) -> Int {
   (one.chest - other.chest).abs() + (one.neck - other.neck).abs()
 }
 
-test "every offer works, and no workable counts are nearer than the first" {
-  for job in model.jobs(40) {
-    (request, motifs) = (job.request(), job.motifs())
-    if model.fits(request, motifs) { continue }
-    offers = workable(request, motifs)
-    for offer in offers { expect design.design(offer, motifs, 1) is not none }
+fn works(request: Request, motifs: [Motif]) -> Bool {
+  routes.any_stack_fits(request, model.usable(motifs, request.max_run))
+}
 
-    nearest =
-      offers.first_where(offer => offer.depth == request.depth and distance(request, offer) <= 24)
-    limit = nearest.map(offer => distance(request, offer)) else 25
-    for chest in max(request.chest - limit, 1)..request.chest + limit {
-      for neck in 1..=chest {
-        other = Request { ..request, chest, neck }
-        if distance(request, other) < limit { expect not routes.any_stack_fits(other, motifs) }
-      }
+// Checks the offers for a request that nothing fits against NOTES.md.
+fn check_offers(request: Request, motifs: [Motif]) {
+  offers = workable(request, motifs)
+  expect Set.of(offers).size == offers.size
+  for offer in offers {
+    expect model.fits(offer, motifs) and design.design(offer, motifs, 1) is not none
+  }
+
+  counts = offers.filter(
+    offer => offer == Request { ..request, chest: offer.chest, neck: offer.neck }
+      and distance(request, offer) <= 24
+  )
+  expect counts.size <= 3 and counts.map(offer => distance(request, offer)).is_sorted()
+  check_none_nearer(request, motifs, counts.first().map(offer => distance(request, offer)) else 25)
+
+  depth = List
+    .filled_by(500, at => Request { ..request, depth: at + 1 })
+    .sorted_by(other => ((other.depth - request.depth).abs(), -other.depth))
+    .first_where(other => works(other, motifs))
+  run = List
+    .filled_by(24, at => Request { ..request, max_run: request.max_run + at + 1 })
+    .first_where(other => works(other, motifs))
+  var expected = counts
+  if depth is some(offer) { expected.push(offer) }
+  if expected.is_empty() and nearest_resized(request, motifs) is some(offer) {
+    expected.push(offer)
+  }
+
+  if run is some(offer) { expected.push(offer) }
+  expect offers == expected
+}
+
+fn nearest_resized(request: Request, motifs: [Motif]) -> Request? {
+  var found = List<(Int, Request)>()
+  for choice in 0..7 * 7 * 7 {
+    tenths = [choice / 49 - 3, choice / 7 % 7 - 3, choice % 7 - 3]
+    chest = request.chest + request.chest * tenths[0] / 10
+    neck = request.neck + request.neck * tenths[1] / 10
+    if neck > chest { continue }
+    other = Request {
+      ..request,
+      chest,
+      neck,
+      depth: request.depth + request.depth * tenths[2] / 10,
+    }
+
+    if works(other, motifs) { found.push((tenths.sum(tenth => tenth.abs()), other)) }
+  }
+
+  found.min_by(((change, _)) => change).map(((_, other)) => other)
+}
+
+fn check_none_nearer(request: Request, motifs: [Motif], limit: Int) {
+  usable = model.usable(motifs, request.max_run)
+  for chest in max(request.chest - limit, 1)..request.chest + limit {
+    for neck in 1..=chest {
+      other = Request { ..request, chest, neck }
+      if distance(request, other) < limit { expect not routes.any_stack_fits(other, usable) }
     }
   }
+}
+
+test "every offer works, and is the nearest of its kind" {
+  set_time_limit(120s)
+  for job in model.jobs(300) {
+    if not model.fits(job.request(), job.motifs()) { check_offers(job.request(), job.motifs()) }
+  }
+}
+
+test "the same holds for any small job" (job: Job) {
+  set_time_limit(120s)
+  if not model.fits(job.request(), job.motifs()) { check_offers(job.request(), job.motifs()) }
+}
+
+test "the same holds for sweaters" {
+  set_time_limit(120s)
+  var refused = 0
+  for seed in 0..100 {
+    job = model.sweater(seed)
+    if model.fits(job.request, job.motifs) { continue }
+    refused += 1
+    check_offers(job.request, job.motifs)
+  }
+
+  expect refused > 25
 }
