@@ -1,21 +1,24 @@
 #!/usr/bin/env python3
 """Runs the built program, and reads every stitch back from the words, the chart and the picture.
 
-The three have to agree, and to lead from the chest to the neck. A round is a string with a letter
-for each stitch that it makes: M for the main color, C for the contrast and D for a decrease.
+The three have to agree with each other and with the collection, and to lead from the chest to the
+neck. A round is a string with a letter for each stitch that it makes: M for the main color, D for a
+decrease, and a digit for each of the contrast colors.
 """
 import math
 import os
+import random
 import re
 import subprocess
 from xml.etree import ElementTree
 
 SVG = "{http://www.w3.org/2000/svg}"
-CONTRAST = "#000080"
+CELL = 20
+DEFAULT_YARNS = ["#f4ecdc", "#1f3a5f", "#b0452b"]
 
 
-def from_words(words):
-    work = words.split(";")[0]
+def from_words(words, contrast=None):
+    work, _, note = words.partition("; ")
     repeat = re.fullmatch(r"\((.*)\) (\d+) times", work)
     steps, times = (repeat[1], int(repeat[2])) if repeat else (work, 1)
     stitches = ""
@@ -24,13 +27,25 @@ def from_words(words):
             stitches += "D"
         else:
             count, yarn = re.fullmatch(r"k(\d+) ?(MC|CC|)", step).groups()
-            stitches += ("C" if yarn == "CC" else "M") * int(count)
+            stitches += (contrast if yarn == "CC" else "M") * int(count)
+    assert note == (f"{len(stitches) * times} sts remain" if "D" in stitches else "")
     return stitches * times
 
 
-def written_rounds(pattern):
-    lines = re.findall(r"^Round \d+: +(.*)$", re.sub(r"\n +", " ", pattern), re.MULTILINE)
-    return [from_words(words) for words in lines]
+def written_rounds(pattern, contrasts):
+    """Returns the rounds, and each band's label with the numbers of its rounds."""
+    rounds, bands = [], []
+    for paragraph in re.sub(r"\n +", " ", pattern).split("\n\n")[1:]:
+        lines = paragraph.splitlines()
+        contrast = None
+        if heading := re.fullmatch(rf"Band {len(bands) + 1}, (.*)", lines[0]):
+            contrast = str(len(bands) % contrasts)
+            del lines[0]
+            bands.append((heading[1], range(len(rounds) + 1, len(rounds) + len(lines) + 1)))
+        for line in lines:
+            words = re.fullmatch(rf"Round {len(rounds) + 1}: +(.*)", line)[1]
+            rounds.append(from_words(words, contrast))
+    return rounds, bands
 
 
 def round_groups(svg):
@@ -38,77 +53,169 @@ def round_groups(svg):
     return sorted(groups, key=lambda group: int(group.get("id")[len("round-"):]))
 
 
-def charted_rounds(svg):
+def charted_rounds(svg, letters):
+    """Places each square by where it's drawn, from the bottom up and from right to left."""
     text = " ".join(element.text for element in svg.iter(SVG + "text"))
     times = int(re.search(r"Work each row of the chart (\d+) times", text)[1])
     notes = dict(re.findall(r"Round (\d+), once around: (.*?)\.", text))
+    groups = round_groups(svg)
+    right = int(groups[0][0].get("x")) + int(groups[0][0].get("width"))
+    bottom = int(groups[0][0].get("y")) + CELL
     rounds = []
-    for number, group in enumerate(round_groups(svg), 1):
-        squares = {}
+    for number, group in enumerate(groups, 1):
+        assert group.find(SVG + "text").text == str(number)
+        assert {int(rect.get("y")) for rect in group.iter(SVG + "rect")} == {bottom - number * CELL}
+        if str(number) in notes:
+            assert number in (1, len(groups))
+            rounds.append(from_words(notes[str(number)]))
+            continue
+
+        squares, dotted = {}, set()
         for element in group:
             if element.tag == SVG + "rect":
-                x = int(element.get("x"))
-                squares[x] = "C" if element.get("fill") == CONTRAST else "M"
+                squares[(right - int(element.get("x"))) // CELL] = letters[element.get("fill")]
+            elif element.tag == SVG + "circle":
+                dotted.add((right - int(element.get("cx"))) // CELL + 1)
             elif element.tag == SVG + "path":
-                squares[x] = "D"
-        row = "".join(squares[x] for x in sorted(squares, reverse=True))
-        rounds.append(from_words(notes[str(number)]) if str(number) in notes else row * times)
+                at = (right - int(re.match(r"M(\d+)", element.get("d"))[1])) // CELL + 1
+                assert squares[at] == "M"
+                squares[at] = "D"
+        assert dotted == {at for at, letter in squares.items() if letter.isdigit()}
+        rounds.append("".join(squares[at + 1] for at in range(len(squares))) * times)
     return rounds
 
 
-def pictured_rounds(svg):
+def charted_bands(svg):
+    """Returns each band's label, with the rounds and the stitches that its box surrounds."""
+    first = round_groups(svg)[0][0]
+    right, bottom = int(first.get("x")) + int(first.get("width")), int(first.get("y")) + CELL
+    boxes = [rect for rect in svg.findall(SVG + "rect") if rect.get("fill") == "none"][:-1]
+    labels = [label.text for label in svg.findall(f"{SVG}g[@font-weight]/{SVG}text")]
+    bands = []
+    for label, box in zip(labels, boxes, strict=True):
+        x, y, width, height = (int(box.get(name)) for name in ("x", "y", "width", "height"))
+        assert x + width == right and f" repeats of {width // CELL} = " in label
+        bands.append((label, range((bottom - y - height) // CELL + 1, (bottom - y) // CELL + 1)))
+    return bands
+
+
+def pictured_rounds(svg, letters):
     """Places each stitch by its angle, clockwise from the top. Decreases aren't marked here."""
     turns = [0] + [float(use.get("transform")[len("rotate("):-1]) for use in svg.iter(SVG + "use")]
     in_wedge = set(svg.find(f".//{SVG}g[@id='wedge']"))
-    rounds = []
+    rounds, outer = [], math.inf
     for group in round_groups(svg):
-        placed = []
+        placed, radii = [], []
         for path in group:
-            letter = "C" if path.get("fill") == CONTRAST else "M"
             for x, y in re.findall(r"M(\S+) ([^C]+)", path.get("d")):
                 angle = math.degrees(math.atan2(float(x), -float(y)))
+                radii.append(math.hypot(float(x), float(y)))
                 for turn in turns if group in in_wedge else [0]:
-                    placed.append(((angle + turn) % 360, letter))
+                    placed.append(((angle + turn) % 360, letters[path.get("fill")]))
         placed.sort()
         assert [int(angle / 360 * len(placed)) for angle, _ in placed] == list(range(len(placed)))
+        assert max(radii) - min(radii) < 0.2 and max(radii) < outer - 8
+        outer = min(radii)
         rounds.append("".join(letter for _, letter in placed))
     return rounds
 
 
-def check(chest, neck, depth, max_run, *more):
-    options = f"--chest {chest} --neck {neck} --depth {depth} --max-run {max_run} --contrast navy"
-    command = [os.environ["PROGRAM"], *options.split(), *more]
-    pattern = subprocess.run(command, check=True, stdout=subprocess.PIPE, text=True).stdout
-    rounds = written_rounds(pattern)
+def check_band(label, rounds, motifs, wedges):
+    """Looked at from the front, the band has to be its motif's chart, over and over."""
+    name, *counts = re.fullmatch(r"(.*): (\d+) repeats of (\d+) = (\d+) sts", label).groups()
+    repeats, width, stitches = map(int, counts)
+    assert repeats * width == stitches and repeats % wedges == 0
+    fabric = [re.sub(r"\d", "#", row[::-1]).replace("M", ".") for row in reversed(rounds)]
+    assert fabric == [row[:width] * repeats for row in fabric]
+    if motifs:
+        turns = [[row[at:] + row[:at] for row in motifs[name]] for at in range(width)]
+        assert [row[:width] for row in fabric] in turns
+
+
+def check(counts, motifs=None, yarns=None, variation=1):
+    """Checks the yoke, or if nothing fits then each one that's offered, and says which it was."""
+    chest, neck, depth, max_run = counts
+    options = f"--chest {chest} --neck {neck} --depth {depth} --max-run {max_run}".split()
+    options += ["--variation", str(variation)]
+    if yarns:
+        options += ["--main", yarns[0], *(f"--contrast={yarn}" for yarn in yarns[1:])]
+    if motifs:
+        with open("mine.txt", "w", encoding="utf-8") as collection:
+            collection.write("\n\n".join("\n".join([name, *rows]) for name, rows in motifs.items()))
+        options.append("mine.txt")
+
+    run = subprocess.run([os.environ["PROGRAM"], *options], capture_output=True, encoding="utf-8")
+    if run.returncode == 1:
+        offers = re.findall(r"^  --chest.*", run.stderr, re.MULTILINE)
+        for offer in offers:
+            assert check(tuple(map(int, offer.split()[1::2])), motifs, yarns, variation) == "made"
+        return "offered" if offers else "refused"
+
+    try:
+        assert run.returncode == 0, run.stderr
+        check_outputs(run.stdout, counts, motifs, yarns or DEFAULT_YARNS)
+    except Exception:
+        print("The job was", *options, motifs)
+        raise
+    return "made"
+
+
+def check_outputs(pattern, counts, motifs, yarns):
+    chest, neck, depth, max_run = counts
+    summary = rf"Round yoke: ({chest} to {neck} sts in {depth} rounds, in (\d+) wedges)\n"
+    title, wedges = re.match(summary, pattern).groups()
+    rounds, bands = written_rounds(pattern, len(yarns) - 1)
 
     needle = chest
     for stitches in rounds:
         assert len(stitches) + stitches.count("D") == needle
         needle = len(stitches)
-        if "C" in stitches and "M" in stitches:
+        if re.search(r"\d", stitches) and "M" in stitches:
             assert "D" not in stitches
-            assert max(map(len, re.findall("C+|M+", stitches * 2))) <= max_run
+            assert max(map(len, re.findall(r"\d+|M+", stitches * 2))) <= max_run
     assert (len(rounds), needle) == (depth, neck)
+    for label, numbers in bands:
+        check_band(label, [rounds[number - 1] for number in numbers], motifs, int(wedges))
 
-    assert charted_rounds(ElementTree.parse("chart.svg")) == rounds
-    colors = [stitches.replace("D", "M") for stitches in rounds]
-    assert pictured_rounds(ElementTree.parse("yoke.svg")) == colors
+    letters = dict(zip(yarns, "M0123456789"))
+    chart, picture = ElementTree.parse("chart.svg"), ElementTree.parse("yoke.svg")
+    assert charted_rounds(chart, letters) == rounds
+    assert charted_bands(chart) == bands
+    assert pictured_rounds(picture, letters) == [stitches.replace("D", "M") for stitches in rounds]
+    for svg in chart, picture:
+        assert title in [element.text for element in svg.iter(SVG + "text")]
 
 
-check(288, 96, 56, 5)
-check(401, 131, 78, 7, "--variation", "4")
+def random_motif(rng):
+    width, height = rng.randint(2, 14), rng.randint(1, 10)
+    rows = ["".join(rng.choices(".#", k=width)) for _ in range(height)]
+    if rng.random() < 0.5:
+        line = rng.randrange(width)
+        rows = ["".join(row[min(at, (line - at) % width)] for at in range(width)) for row in rows]
+    return rows if len(set("".join(rows))) == 2 else random_motif(rng)
+
+
+def check_random(rng):
+    neck = rng.randint(8, 160)
+    chest = neck + rng.randint(0, rng.choice([10, neck, 2 * neck]))
+    counts = (chest, neck, rng.randint(3, 80), rng.randint(2, 9))
+    motifs = {f"motif {at}": random_motif(rng) for at in range(rng.randint(0, 5))}
+    yarns = [f"#{color:06x}" for color in rng.sample(range(1 << 24), rng.randint(2, 5))]
+    return check(counts, motifs, rng.choice([yarns, yarns, None]), rng.randint(1, 99))
+
+
+ONE_CONTRAST = ["#f4ecdc", "#000080"]
+assert check((288, 96, 56, 5)) == "made"
+assert check((401, 131, 78, 7), yarns=ONE_CONTRAST, variation=4) == "made"
 
 # No repeat divides a prime count, and a tube has no stitches to spare. The offers have to work.
-options = "--chest 97 --neck 97 --depth 20 --max-run 2".split()
-refusal = subprocess.run([os.environ["PROGRAM"], *options], capture_output=True, text=True)
-offers = re.findall(r"^  --chest.*", refusal.stderr, re.MULTILINE)
-assert refusal.returncode == 1 and offers
-for offer in offers:
-    check(*map(int, offer.split()[1::2]))
+assert check((97, 97, 20, 2)) == "offered"
 
-with open("mine.txt", "w", encoding="utf-8") as collection:
-    collection.write("<hooks> & 'éyes'\n##...\n#..#.\n\nspot\n...#...\n")
-check(251, 90, 48, 3, "mine.txt")
+AWKWARD = {"<hooks> & 'éyes'": ["##...", "#..#."], "spot": ["...#..."]}
+assert check((251, 90, 48, 3), AWKWARD) == "made"
 
 # The largest yoke that the command takes.
-check(2000, 100, 500, 5)
+assert check((2000, 100, 500, 5)) == "made"
+
+outcomes = [check_random(random.Random(seed)) for seed in range(200)]
+assert outcomes.count("made") >= 100 and outcomes.count("offered") >= 20, outcomes
