@@ -3,9 +3,10 @@
 // time, and charges them for repeating themselves. Every draft can be finished, so none is a dead
 // end.
 import random
+import ./fitting { Course, can_finish, can_go_on, fits, fits_in, has_a_stack }
 import ./motif { Motif, is_turn_of }
 import ./request { Request }
-import ./routes { Choice, Place, Routes }
+import ./routes { Choice, Place, Routes, is_good_for_a_gap }
 import ./stack { Frame, Stack, Tier }
 import ./yoke { Yoke }
 
@@ -38,6 +39,7 @@ data Finished { stack: Stack, cost: F64 }
 
 // Returns none if no stack fits. Each variation favors different motifs.
 pub fn design(request: Request, collection: [Motif], variation: Int) -> Yoke? {
+  claim (result is not none) == has_a_stack(request, collection)
   claim if result is some(yoke) { yoke.request == request }
 
   // Every band is one of the knitter's own motifs, stitch for stitch.
@@ -49,18 +51,30 @@ pub fn design(request: Request, collection: [Motif], variation: Int) -> Yoke? {
     }
   }
 
-  motifs =
-    collection.filter(motif => motif.is_allowed(request.max_run)).map(motif => motif.centered())
+  allowed = collection.filter(motif => motif.is_allowed(request.max_run))
+  motifs = allowed.map(motif => motif.centered())
+  prove every at in 0..allowed.size { fitting.is_same_size(allowed[at], motifs[at]) }
+  proof fitting.only_sizes_matter(request, motifs, allowed)
+  proof fitting.only_sizes_matter(request, allowed, motifs)
+  prove allowed == fitting.usable(collection, request.max_run)
   best = try best_stack(request, motifs, variation)
   best.stack.lay_out(request, motifs)
 }
 
 fn best_stack(request: Request, motifs: [Motif], variation: Int) -> Finished? {
+  claim (result is not none) == fits(request, motifs)
+
   var rng = random.new(variation), best: Finished? = none
   dislikes = List.filled_by(motifs.size, _ => dislike_cost * rng.float())
 
   // Narrow wedges are quick to search, and what they find rules out most of the wide ones.
-  for frame in stack.frames(request).reversed() {
+  frames = stack.frames(request).reversed()
+  for at, frame in frames {
+    invariant best is none or fits(request, motifs)
+    invariant best is not none
+      or every tried in frames[..at] { not fits_in(tried, request, motifs) }
+
+    prove stack.is_frame_of(frame, request)
     odd_rounds = request.depth - frame.rounds
     frame_cost = wedge_stitch_cost * F64(frame.bottom) + odd_round_cost * F64(odd_rounds)
     if not improves(best, frame_cost) { continue }
@@ -69,9 +83,18 @@ fn best_stack(request: Request, motifs: [Motif], variation: Int) -> Finished? {
     if routes.least_cost() is none { continue }
     var drafts: List<Draft> = [Draft { tiers: [], end: routes.start(), cost: frame_cost }]
     while not drafts.is_empty() {
+      invariant routes.course() == Course { request, frame, motifs }
+      invariant can_all_be_finished(drafts, routes.course())
+      invariant best is not none or drafts.size > 0
+
       finish(edit routes, frame, drafts, edit best)
       var offers = offers_for(edit routes, drafts, motifs, dislikes)
+      prove best is not none or offers.size > 0 by {
+        prove is_good_for_a_gap(routes.course(), drafts[0].end)
+      }
+
       offers.retain(offer => improves(best, offer.outlook()))
+      prove best is not none or offers.size > 0
       offers.sort_by(offer => offer.outlook())
       drafts = offers.first_items(drafts_kept).map(offer => offer.applied_to(drafts[offer.draft]))
     }
@@ -80,12 +103,35 @@ fn best_stack(request: Request, motifs: [Motif], variation: Int) -> Finished? {
   best
 }
 
+spec fn can_all_be_finished(drafts: [Draft], course: Course) -> Bool {
+  every draft in drafts { is_good_for_a_gap(course, draft.end) }
+}
+
 fn improves(best: Finished?, cost: F64) -> Bool { best.map(found => cost < found.cost) else true }
 
 // Updates `best` from the drafts that need only plain rounds to reach the neck.
 fn finish(edit routes: Routes, frame: Frame, drafts: [Draft], edit best: Finished?) {
-  for draft in drafts {
-    for gap in routes.gaps(draft.end) {
+  proved require can_all_be_finished(drafts, routes.course())
+  claim routes.course() == (old routes).course()
+  claim best is not none or every draft in drafts {
+    not can_finish(routes.course(), draft.end.round, draft.end.stitches)
+  }
+
+  claim best is not none or (old best) is none
+
+  spec course = routes.course()
+  for at, draft in drafts {
+    invariant routes.course() == course
+    invariant best is not none or (old best) is none
+    invariant best is not none
+      or every tried in drafts[..at] { not can_finish(course, tried.end.round, tried.end.stitches) }
+
+    gaps = routes.gaps(draft.end)
+    spec had_best = best is not none
+    for count, gap in gaps {
+      invariant best is not none or not had_best
+      invariant best is not none or every tried in gaps[..count] { tried.end != routes.finish() }
+
       cost = draft.cost + gap.cost
       if gap.end == routes.finish() and improves(best, cost) {
         best = Finished { stack: Stack { frame, tiers: draft.tiers }, cost }
@@ -100,10 +146,34 @@ fn offers_for(
   motifs: [Motif],
   dislikes: [F64],
 ) -> List<Offer> {
+  proved require can_all_be_finished(drafts, routes.course())
+  claim routes.course() == (old routes).course()
+  claim every offer in result { is_good_for_a_gap(routes.course(), offer.choice.end) }
+  claim result.size > 0 or every draft in drafts {
+    not can_go_on(routes.course(), draft.end.round, draft.end.stitches)
+  }
+
+  spec course = routes.course()
   var offers = List<Offer>()
   for index, draft in drafts {
-    for gap in routes.gaps(draft.end) {
-      for choice in routes.choices(gap.end) {
+    invariant routes.course() == course
+    invariant every offer in offers { is_good_for_a_gap(course, offer.choice.end) }
+    invariant offers.size > 0 or every tried in drafts[..index] {
+      not can_go_on(course, tried.end.round, tried.end.stitches)
+    }
+
+    spec earlier = offers.size
+    gaps = routes.gaps(draft.end)
+    for at, gap in gaps {
+      invariant routes.course() == course and offers.size >= earlier
+      invariant every offer in offers { is_good_for_a_gap(course, offer.choice.end) }
+      invariant offers.size > 0 or every tried in gaps[..at] { tried.end == routes.finish() }
+
+      spec so_far = offers.size
+      for count, choice in routes.choices(gap.end) {
+        invariant offers.size == so_far + count
+        invariant every offer in offers { is_good_for_a_gap(course, offer.choice.end) }
+
         tier = Tier { motif: choice.motif, round: gap.end.round, stitches: gap.end.stitches }
         taste = dislikes[choice.motif] + monotony(draft.tiers, choice.motif, motifs)
         offers.push(Offer {

@@ -102,3 +102,8 @@ pub fn spread(before: Size, after: Size) -> List<Step> {
 
   steps
 }
+
+pub proof fn shrinks_again(stitches: Int, rounds: Int) {
+  require rounds >= 0
+  claim shrunk(stitches, rounds + 1) == shrunk(stitches, rounds) - shrunk(stitches, rounds) / 3
+}

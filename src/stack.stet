@@ -22,10 +22,27 @@ pub data Tier { motif: Size, round: Int, stitches: Int }
 
 pub data Stack { frame: Frame, tiers: List<Tier> }
 
+pub spec fn is_frame_of(frame: Frame, request: Request) -> Bool {
+  Frame { wedges, bottom, top, rounds_below, rounds } = frame
+  4 <= wedges <= request.neck / 2
+    and bottom == request.chest / wedges
+    and top == request.neck.ceil_div(wedges)
+    and rounds_below == min(request.chest % wedges, 1)
+    and rounds == request.depth - rounds_below - min(request.neck % wedges, 1)
+    and rounds > 0
+    and 0 < top <= bottom
+}
+
 // Every way to divide the yoke into wedges that are at least two stitches wide at the neck.
 pub fn frames(request: Request) -> List<Frame> {
+  claim every frame: Frame { result.has(frame) == is_frame_of(frame, request) }
+
   var found = List<Frame>()
-  for wedges in min_wedges..=request.neck / 2 {
+  for wedges in min_wedges..request.neck / 2 + 1 {
+    invariant every other: Frame {
+      found.has(other) == (is_frame_of(other, request) and other.wedges < wedges)
+    }
+
     rounds_below = if request.chest % wedges == 0 { 0 } else { 1 }
     rounds_above = if request.neck % wedges == 0 { 0 } else { 1 }
     frame = Frame {
