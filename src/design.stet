@@ -3,7 +3,7 @@
 // time, and charges them for repeating themselves. Every draft can be finished, so none is a dead
 // end.
 import random
-import ./fitting { Course, can_finish, can_go_on, fits, fits_in, has_a_stack }
+import ./fitting { Course, can_finish, can_go_on, fits, fits_in, has_a_stack, is_made_from, usable }
 import ./motif { Motif, is_turn_of }
 import ./request { Request }
 import ./routes { Choice, Place, Routes, is_good_for_a_gap }
@@ -40,6 +40,14 @@ data Finished { stack: Stack, cost: F64 }
 // Returns none if no stack fits. Each variation favors different motifs.
 pub fn design(request: Request, collection: [Motif], variation: Int) -> Yoke? {
   claim (result is not none) == has_a_stack(request, collection)
+
+  // It gives up only if no yoke that keeps the rules can be made from the motifs that are allowed.
+  claim every yoke: Yoke {
+    if yoke.request == request and is_made_from(yoke, usable(collection, request.max_run)) {
+      result is not none
+    }
+  }
+
   claim if result is some(yoke) { yoke.request == request }
 
   // Every band is one of the knitter's own motifs, stitch for stitch.
@@ -56,7 +64,13 @@ pub fn design(request: Request, collection: [Motif], variation: Int) -> Yoke? {
   prove every at in 0..allowed.size { fitting.is_same_size(allowed[at], motifs[at]) }
   proof fitting.only_sizes_matter(request, motifs, allowed)
   proof fitting.only_sizes_matter(request, allowed, motifs)
-  prove allowed == fitting.usable(collection, request.max_run)
+  prove allowed == usable(collection, request.max_run)
+  prove every yoke: Yoke {
+    if is_made_from(yoke, allowed) { fits(yoke.request, allowed) }
+  } by {
+    fitting.no_yoke_is_missed(yoke, allowed)
+  }
+
   best = try best_stack(request, motifs, variation)
   best.stack.lay_out(request, motifs)
 }

@@ -5,7 +5,10 @@ import ./motif { Motif, floats_past }
 import ./request { Request }
 import ./shaping { shrunk }
 import ./shoulder { is_too_loose, is_too_tight }
-import ./stack { Frame, is_frame_of }
+import ./stack { Frame, has_measures_of, is_frame_of }
+import ./yoke {
+  Yoke, is_in_step, is_knittable, is_on_the_shoulder, is_spacer, is_well_spaced, rounds_below,
+}
 
 // One frame, and the motifs that may be stacked in it.
 pub spec data Course { request: Request, frame: Frame, motifs: [Motif] }
@@ -108,4 +111,43 @@ pub proof fn only_sizes_matter(request: Request, motifs: [Motif], others: [Motif
       frame.bottom,
     )
   }
+}
+
+// Whether each of the yoke's bands has the size of one of these motifs.
+pub spec fn is_made_from(yoke: Yoke, motifs: [Motif]) -> Bool {
+  every section in yoke.sections {
+    if section is :band(band) {
+      any motif in motifs { is_same_size(motif, band.motif) }
+    }
+  }
+}
+
+// Any yoke that keeps the rules, however it was thought of, shows that a stack fits its request.
+pub proof fn no_yoke_is_missed(yoke: Yoke, motifs: [Motif]) {
+  require is_made_from(yoke, motifs)
+  claim fits(yoke.request, motifs)
+
+  Request { chest, neck, depth, .. } = yoke.request
+  wedges = yoke.wedges
+  below = min(chest % wedges, 1)
+  frame = Frame {
+    wedges,
+    bottom: chest / wedges,
+    top: neck.ceil_div(wedges),
+    rounds_below: below,
+    rounds: depth - below - min(neck % wedges, 1),
+  }
+
+  frame_starts(yoke, below)
+  spacer_shrinks(yoke, below, frame.bottom, 0, frame.bottom)
+  follow(
+    yoke,
+    Course { request: yoke.request, frame, motifs },
+    below + 1,
+    1,
+    0,
+    frame.bottom,
+    yoke.sections[below].after() / wedges,
+  )
+  prove is_frame_of(frame, yoke.request) and fits_in(frame, yoke.request, motifs)
 }

@@ -22,15 +22,17 @@ pub data Tier { motif: Size, round: Int, stitches: Int }
 
 pub data Stack { frame: Frame, tiers: List<Tier> }
 
-pub spec fn is_frame_of(frame: Frame, request: Request) -> Bool {
+pub spec fn has_measures_of(frame: Frame, request: Request) -> Bool {
   Frame { wedges, bottom, top, rounds_below, rounds } = frame
   4 <= wedges <= request.neck / 2
     and bottom == request.chest / wedges
     and top == request.neck.ceil_div(wedges)
     and rounds_below == min(request.chest % wedges, 1)
     and rounds == request.depth - rounds_below - min(request.neck % wedges, 1)
-    and rounds > 0
-    and 0 < top <= bottom
+}
+
+pub spec fn is_frame_of(frame: Frame, request: Request) -> Bool {
+  has_measures_of(frame, request) and frame.rounds > 0 and 0 < frame.top <= frame.bottom
 }
 
 // Every way to divide the yoke into wedges that are at least two stitches wide at the neck.

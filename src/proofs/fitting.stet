@@ -33,3 +33,125 @@ proof fn band_takes_any_motif(course: Course, other: Course, round: Int, stitche
     gap_takes_any_motif(course, other, round + motif.rows.size, stitches)
   }
 }
+
+spec fn has_a_band_from(yoke: Yoke, at: Int) -> Bool {
+  any later in at..yoke.sections.size { yoke.sections[later] is :band(_) }
+}
+
+// The first section of the frame is a plain round, and the bands come after it.
+proof fn frame_starts(yoke: Yoke, at: Int) {
+  require at == min(yoke.request.chest % yoke.wedges, 1)
+  claim at < yoke.sections.size and is_spacer(yoke.sections[at], yoke.wedges)
+  claim yoke.sections[at].before() == yoke.request.chest / yoke.wedges * yoke.wedges
+  claim rounds_below(yoke.sections, at) == at and has_a_band_from(yoke, at + 1)
+
+  (sections, wedges) = (yoke.sections, yoke.wedges)
+  prove is_well_spaced(sections, 0, wedges) and is_in_step(sections, 0, wedges)
+  prove sections[0] is :plain(_) and sections.size > 2
+  prove is_well_spaced(sections, 1, wedges) and is_in_step(sections, 1, wedges)
+  prove is_knittable(sections[0], wedges, yoke.request.max_run)
+  prove sections[1].before() == sections[0].after()
+}
+
+// One more plain round leaves no fewer stitches in a wedge than the search allows for.
+proof fn spacer_shrinks(yoke: Yoke, at: Int, stitches: Int, plain: Int, left: Int) {
+  require 0 <= at < yoke.sections.size, is_spacer(yoke.sections[at], yoke.wedges)
+  require yoke.sections[at].before() == left * yoke.wedges
+  require plain >= 0, stitches >= 0, shrunk(stitches, plain) <= left
+
+  spec next = yoke.sections[at].after() / yoke.wedges
+  claim yoke.sections[at].after() == next * yoke.wedges
+  claim shrunk(stitches, plain + 1) <= next <= left
+  claim rounds_below(yoke.sections, at + 1) == rounds_below(yoke.sections, at) + 1
+
+  shaping.shrinks_again(stitches, plain)
+  prove is_knittable(yoke.sections[at], yoke.wedges, yoke.request.max_run)
+  prove 3 * next >= 2 * left and next <= left
+}
+
+// Follows a yoke up from its section at `at`. Below that are `plain` plain rounds, which started
+// on the frame's `round` with `stitches` in a wedge, and have left `left`.
+proof fn follow(
+  yoke: Yoke,
+  course: Course,
+  at: Int,
+  plain: Int,
+  round: Int,
+  stitches: Int,
+  left: Int,
+) {
+  require course.request == yoke.request, is_made_from(yoke, course.motifs)
+  require course.frame.wedges == yoke.wedges, has_measures_of(course.frame, yoke.request)
+  require 1 <= plain <= at <= yoke.sections.size, round >= 0, stitches >= 0
+  require every below in at - plain..at { is_spacer(yoke.sections[below], yoke.wedges) }
+  require rounds_below(yoke.sections, at) == course.frame.rounds_below + round + plain
+  require yoke.sections[at - 1].after() == left * yoke.wedges
+  require shrunk(stitches, plain) <= left <= stitches
+  require round > 0 or has_a_band_from(yoke, at)
+  decreases yoke.sections.size - at
+  claim gap_leads_on(course, round, stitches)
+  claim course.frame.top <= left and round + plain <= course.frame.rounds
+
+  (sections, wedges, frame) = (yoke.sections, yoke.wedges, course.frame)
+  prove plain <= 4 by { prove is_well_spaced(sections, at - 1, wedges) }
+  if at < sections.size and sections[at] is :band(band) {
+    end = round + plain + band.motif.rows.size
+    prove is_well_spaced(sections, at, wedges)
+    prove band.stitches == left * wedges and sections[at + 1].before() == left * wedges
+    prove rounds_below(sections, at + 1) == rounds_below(sections, at) + band.motif.rows.size
+    spacer_shrinks(yoke, at + 1, left, 0, left)
+    follow(yoke, course, at + 2, 1, end, left, sections[at + 1].after() / wedges)
+    band_has_room(yoke, course, at, round + plain, left)
+    prove tapers_to(course, round, stitches, plain, left)
+    prove band_leads_on(course, round + plain, left)
+    prove can_go_on(course, round, stitches)
+  } else if at < sections.size and is_spacer(sections[at], wedges) {
+    spacer_shrinks(yoke, at, stitches, plain, left)
+    follow(yoke, course, at + 1, plain + 1, round, stitches, sections[at].after() / wedges)
+  } else {
+    frame_ends(yoke, at, left)
+    prove can_finish(course, round, stitches)
+  }
+}
+
+proof fn band_has_room(yoke: Yoke, course: Course, at: Int, round: Int, stitches: Int) {
+  require course.request == yoke.request, is_made_from(yoke, course.motifs)
+  require course.frame.wedges == yoke.wedges
+  require 0 <= at < yoke.sections.size, yoke.sections[at] is :band(_)
+  require yoke.sections[at].before() == stitches * yoke.wedges
+  require rounds_below(yoke.sections, at) == course.frame.rounds_below + round
+  require round + yoke.sections[at].height() < course.frame.rounds
+  claim not is_too_tight(course.request, course.frame.rounds_below + round, stitches * yoke.wedges)
+  claim any motif in course.motifs {
+    has_room(course, round, stitches, motif) and motif.rows.size == yoke.sections[at].height()
+  }
+
+  if yoke.sections[at] is :band(band) {
+    first = rounds_below(yoke.sections, at)
+    prove is_knittable(yoke.sections[at], yoke.wedges, yoke.request.max_run)
+    prove is_on_the_shoulder(yoke.sections, at, yoke.request)
+    prove not is_too_tight(yoke.request, first, band.stitches)
+    prove not is_too_loose(yoke.request, first + band.motif.rows.size - 1, band.stitches)
+    prove band.stitches / yoke.wedges == stitches
+    prove has_room(course, round, stitches, band.motif)
+  }
+}
+
+// After the last round of the frame comes the neck, or a round for its odd stitches.
+proof fn frame_ends(yoke: Yoke, at: Int, left: Int) {
+  require 0 < at <= yoke.sections.size, yoke.sections[at - 1].after() == left * yoke.wedges
+  require at == yoke.sections.size
+    or (yoke.sections[at] is :plain(_) and not is_spacer(yoke.sections[at], yoke.wedges))
+  claim left == yoke.request.neck.ceil_div(yoke.wedges) and not has_a_band_from(yoke, at)
+  claim rounds_below(yoke.sections, at)
+    == yoke.request.depth - min(yoke.request.neck % yoke.wedges, 1)
+
+  prove rounds_below(yoke.sections, yoke.sections.size) == yoke.request.depth
+
+  if at < yoke.sections.size {
+    prove is_in_step(yoke.sections, at, yoke.wedges)
+    prove is_knittable(yoke.sections[at], yoke.wedges, yoke.request.max_run)
+    prove at == yoke.sections.size - 1 and yoke.sections[at].before() == left * yoke.wedges
+    prove rounds_below(yoke.sections, at + 1) == rounds_below(yoke.sections, at) + 1
+  }
+}
