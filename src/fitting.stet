@@ -91,7 +91,7 @@ pub spec fn is_same_size(one: Motif, other: Motif) -> Bool {
   one.width() == other.width() and one.rows.size == other.rows.size
 }
 
-spec fn has_sizes_of(motifs: [Motif], others: [Motif]) -> Bool {
+pub spec fn has_sizes_of(motifs: [Motif], others: [Motif]) -> Bool {
   every other in others {
     any motif in motifs { is_same_size(motif, other) }
   }

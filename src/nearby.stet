@@ -1,4 +1,5 @@
 // What to offer a knitter when no stack fits her counts.
+import ./fitting { fits, has_a_stack, has_sizes_of, usable }
 import ./motif { Motif }
 import ./request { Request, Rounds, Stitches, max_rounds }
 import ./routes
@@ -10,6 +11,9 @@ const most_count_offers = 3
 // Returns requests that a stack does fit: the nearest stitch counts, then the nearest depth, and
 // then the shortest longer run. Each changes only that, unless no such change is enough.
 pub fn workable(request: Request, collection: [Motif]) -> List<Request> {
+  // None of them is refused in its turn, since `design` gives up only where there's no stack.
+  claim every offer in result { has_a_stack(offer, collection) }
+
   motifs = allowed_sizes(collection, request.max_run)
   var offers = other_counts(request, motifs)
   if other_depth(request, motifs) is some(offer) { offers.push(offer) }
@@ -20,13 +24,29 @@ pub fn workable(request: Request, collection: [Motif]) -> List<Request> {
 
 // Whether a motif fits depends only on its size, so one of each size will do.
 fn allowed_sizes(collection: [Motif], max_run: Stitches) -> List<Motif> {
+  claim every request: Request {
+    if request.max_run == max_run and fits(request, result) { has_a_stack(request, collection) }
+  }
+
   var motifs = collection.filter(motif => motif.is_allowed(max_run))
+  spec allowed = motifs
+  prove allowed == usable(collection, max_run)
   motifs.sort_by(motif => (motif.width(), motif.height()))
   motifs.dedup_by(motif => (motif.width(), motif.height()))
+  prove every motif in motifs { allowed.has(motif) }
+  prove has_sizes_of(allowed, motifs)
+  prove every request: Request {
+    if fits(request, motifs) { fits(request, allowed) }
+  } by {
+    fitting.only_sizes_matter(request, motifs, allowed)
+  }
+
   motifs
 }
 
 fn other_counts(request: Request, motifs: [Motif]) -> List<Request> {
+  claim every offer in result { offer.max_run == request.max_run and fits(offer, motifs) }
+
   var offers = List<Request>()
   for (chest_change, neck_change) in count_changes() {
     chest = Stitches.of(request.chest + chest_change) else continue
@@ -65,6 +85,8 @@ fn is_between(count: Int, one: Int, other: Int) -> Bool {
 }
 
 fn other_depth(request: Request, motifs: [Motif]) -> Request? {
+  claim if result is some(offer) { offer.max_run == request.max_run and fits(offer, motifs) }
+
   for distance in 1..max_rounds {
     for change in [distance, -distance] {
       depth = Rounds.of(request.depth + change) else continue
@@ -78,6 +100,8 @@ fn other_depth(request: Request, motifs: [Motif]) -> Request? {
 
 // The last resort changes the chest, the neck and the depth together, by up to three tenths each.
 fn resized(request: Request, motifs: [Motif]) -> Request? {
+  claim if result is some(offer) { offer.max_run == request.max_run and fits(offer, motifs) }
+
   var candidates = List<(Int, Request)>()
   for chest_tenths in -3..=3 {
     for neck_tenths in -3..=3 {
@@ -100,6 +124,8 @@ fn resized(request: Request, motifs: [Motif]) -> Request? {
 }
 
 fn longer_run(request: Request, collection: [Motif]) -> Request? {
+  claim if result is some(offer) { has_a_stack(offer, collection) }
+
   var runs =
     collection.map(motif => motif.longest_run()).filter(run => run > request.max_run).sorted()
   runs.dedup()
