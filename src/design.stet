@@ -61,10 +61,8 @@ pub fn design(request: Request, collection: [Motif], variation: Int) -> Yoke? {
 
   allowed = collection.filter(motif => motif.is_allowed(request.max_run))
   motifs = allowed.map(motif => motif.centered())
-  prove every at in 0..allowed.size { fitting.is_same_size(allowed[at], motifs[at]) }
   proof fitting.only_sizes_matter(request, motifs, allowed)
   proof fitting.only_sizes_matter(request, allowed, motifs)
-  prove allowed == usable(collection, request.max_run)
   prove every yoke: Yoke {
     if is_made_from(yoke, allowed) { fits(yoke.request, allowed) }
   } by {
@@ -97,7 +95,6 @@ fn best_stack(request: Request, motifs: [Motif], variation: Int) -> Finished? {
     if routes.least_cost() is none { continue }
     var drafts: List<Draft> = [Draft { tiers: [], end: routes.start(), cost: frame_cost }]
     while not drafts.is_empty() {
-      invariant routes.course() == Course { request, frame, motifs }
       invariant can_all_be_finished(drafts, routes.course())
       invariant best is not none or drafts.size > 0
 
@@ -133,13 +130,7 @@ fn finish(edit routes: Routes, frame: Frame, drafts: [Draft], edit best: Finishe
 
   claim best is not none or (old best) is none
 
-  spec course = routes.course()
-  for at, draft in drafts {
-    invariant routes.course() == course
-    invariant best is not none or (old best) is none
-    invariant best is not none
-      or every tried in drafts[..at] { not can_finish(course, tried.end.round, tried.end.stitches) }
-
+  for draft in drafts {
     gaps = routes.gaps(draft.end)
     spec had_best = best is not none
     for count, gap in gaps {
@@ -167,27 +158,13 @@ fn offers_for(
     not can_go_on(routes.course(), draft.end.round, draft.end.stitches)
   }
 
-  spec course = routes.course()
   var offers = List<Offer>()
   for index, draft in drafts {
-    invariant routes.course() == course
-    invariant every offer in offers { is_good_for_a_gap(course, offer.choice.end) }
-    invariant offers.size > 0 or every tried in drafts[..index] {
-      not can_go_on(course, tried.end.round, tried.end.stitches)
-    }
-
-    spec earlier = offers.size
     gaps = routes.gaps(draft.end)
     for at, gap in gaps {
-      invariant routes.course() == course and offers.size >= earlier
-      invariant every offer in offers { is_good_for_a_gap(course, offer.choice.end) }
       invariant offers.size > 0 or every tried in gaps[..at] { tried.end == routes.finish() }
 
-      spec so_far = offers.size
-      for count, choice in routes.choices(gap.end) {
-        invariant offers.size == so_far + count
-        invariant every offer in offers { is_good_for_a_gap(course, offer.choice.end) }
-
+      for choice in routes.choices(gap.end) {
         tier = Tier { motif: choice.motif, round: gap.end.round, stitches: gap.end.stitches }
         taste = dislikes[choice.motif] + monotony(draft.tiers, choice.motif, motifs)
         offers.push(Offer {

@@ -149,5 +149,4 @@ pub proof fn no_yoke_is_missed(yoke: Yoke, motifs: [Motif]) {
     frame.bottom,
     yoke.sections[below].after() / wedges,
   )
-  prove is_frame_of(frame, yoke.request) and fits_in(frame, yoke.request, motifs)
 }

@@ -101,14 +101,10 @@ pub fn Motif.centered(self) -> Motif {
     result == self
   }
 
-  line = @nearest_mirror() else {
-    prove is_turned_by(self, self, 0)
-    return self
-  }
+  line = @nearest_mirror() else return self
 
   first = line.ceil_div(2).floor_mod(@width())
   turned = Motif { name: @name, rows: @rows.map(row => row[first..] + row[..first]) }
-  prove is_turned_by(turned, self, first)
   proof mirror_turns_too(turned, self, line, line.ceil_div(2))
   turned
 }
@@ -120,18 +116,14 @@ fn Motif.nearest_mirror(self) -> Int? {
   }
 
   for distance in 0..@width() / 2 + 1 {
+    // Every line that's nearer to the edge has been tried.
     invariant every line in -distance..distance - 1 { not is_mirror(self, line) }
 
     // The edge is half a stitch before the middle of the first stitch.
     (inside, outside) = (-1 + distance, -1 - distance)
-    proof mirror_comes_again(self, inside + @width())
     proof mirror_comes_again(self, outside + @width())
     if @mirrors_about(inside) { return inside }
     if @mirrors_about(outside) { return outside }
-  }
-
-  prove every line in 0..@width() { not is_mirror(self, line) } by {
-    mirror_comes_again(self, line)
   }
 
   none
@@ -164,7 +156,6 @@ proof fn mirror_turns_too(turned: Motif, motif: Motif, line: Int, start: Int) {
     same_opposite(width, line, start, at)
     from = (start.floor_mod(width) + at).floor_mod(width)
     prove row[at] == motif.rows[number][from]
-    prove motif.rows[number][from] == motif.rows[number][(line - from).floor_mod(width)]
   }
 }
 

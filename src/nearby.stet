@@ -30,11 +30,9 @@ fn allowed_sizes(collection: [Motif], max_run: Stitches) -> List<Motif> {
 
   var motifs = collection.filter(motif => motif.is_allowed(max_run))
   spec allowed = motifs
-  prove allowed == usable(collection, max_run)
   motifs.sort_by(motif => (motif.width(), motif.height()))
   motifs.dedup_by(motif => (motif.width(), motif.height()))
   prove every motif in motifs { allowed.has(motif) }
-  prove has_sizes_of(allowed, motifs)
   prove every request: Request {
     if fits(request, motifs) { fits(request, allowed) }
   } by {

@@ -151,7 +151,6 @@ pub fn parts(yoke: Yoke) -> List<Part> {
   for index, section in yoke.sections {
     invariant parts.size == index and number == rounds_below(yoke.sections, index) + 1
     invariant bands == yoke.sections[..index].count(below => below is :band(_))
-    invariant every at, part in parts { knits(part, yoke, at) }
 
     match section {
       :plain(plain) => parts.push(:plain(plain_round(number, plain)))
@@ -162,12 +161,10 @@ pub fn parts(yoke: Yoke) -> List<Part> {
       }
     }
 
-    prove knits(parts[index], yoke, index)
     number += section.height()
   }
 
   proof parts_join_up(parts, yoke, parts.size)
-  prove parts[..parts.size] == parts
   parts
 }
 
@@ -210,7 +207,6 @@ proof fn repeats_are_whole(band: Band, wedges: Stitches, max_run: Int) {
   width = band.motif.width()
   in_wedge = band.stitches / wedges / width
   prove band.stitches == in_wedge * wedges * width
-  prove band.repeats() == in_wedge * wedges
 }
 
 proof fn parts_join_up(parts: [Part], yoke: Yoke, count: Int) {
@@ -224,9 +220,6 @@ proof fn parts_join_up(parts: [Part], yoke: Yoke, count: Int) {
   if count > 0 {
     at = count - 1
     parts_join_up(parts, yoke, at)
-    prove all_rounds(parts[..count]) == all_rounds(parts[..at]) + rounds_in(parts[at])
-    prove rounds_below(yoke.sections, count)
-      == rounds_below(yoke.sections, at) + yoke.sections[at].height()
     part_follows_on(all_rounds(parts[..at]), parts[at], yoke, at)
   }
 }

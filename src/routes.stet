@@ -152,8 +152,6 @@ pub fn Routes.choices(edit self, from: Place) -> List<Choice> {
   stitches = from.stitches * @frame.wedges
   first = @frame.rounds_below + from.round
   for index in 0..@motifs.size {
-    invariant @course() == course
-    invariant every choice in choices { is_good_for_a_gap(course, choice.end) }
     invariant (choices.size > 0) == any motif in course.motifs[..index] {
       has_room(course, from.round, from.stitches, motif)
         and gap_leads_on(course, from.round + motif.rows.size, from.stitches)
@@ -234,7 +232,6 @@ pub fn any_stack_fits(request: Request, motifs: [Motif]) -> Bool {
   for at, frame in frames {
     invariant every tried in frames[..at] { not fitting.fits_in(tried, request, motifs) }
 
-    prove stack.is_frame_of(frame, request)
     var routes = Routes(request, frame, motifs)
     if routes.least_cost() is not none { return true }
   }

@@ -46,23 +46,16 @@ pub fn taper(from: Size, to: Size, rounds: Size) -> List<Size> {
 
   var counts = List<Size>(), stitches = from
   for later in reverse 0..rounds {
-    invariant counts.size == rounds - later
     invariant shrunk(stitches, later) <= to <= stitches <= from
     invariant stitches == (counts.last() else from)
     invariant if counts.size > 0 { is_gentle(from, counts[0]) }
     invariant every at in 1..counts.size { is_gentle(counts[at - 1], counts[at]) }
-    invariant every count in counts { to <= count <= from }
 
-    spec before = stitches
     share = (stitches - to).ceil_div(later + 1)
     stitches = max(stitches - share, fewest_after_round(stitches))
 
     // Later rounds are smaller, and may not have room for an equal share.
-    while fewest_after(stitches, later) > to {
-      invariant to <= stitches and is_gentle(before, stitches)
-
-      stitches -= 1
-    }
+    while fewest_after(stitches, later) > to { stitches -= 1 }
 
     counts.push(stitches)
   }

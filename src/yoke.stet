@@ -143,10 +143,7 @@ fn hugs_the_shoulder(sections: [Section], request: Request) -> Bool {
   }
 
   var round = 0
-  for at, section in sections {
-    invariant round == rounds_below(sections, at) and round >= 0
-    invariant every below in 0..at { is_on_the_shoulder(sections, below, request) }
-
+  for section in sections {
     if section is :band(band) {
       if not shoulder.suits(request, round, section.height(), band.stitches) { return false }
     }

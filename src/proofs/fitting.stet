@@ -46,10 +46,7 @@ proof fn frame_starts(yoke: Yoke, at: Int) {
   claim rounds_below(yoke.sections, at) == at and has_a_band_from(yoke, at + 1)
 
   (sections, wedges) = (yoke.sections, yoke.wedges)
-  prove is_well_spaced(sections, 0, wedges) and is_in_step(sections, 0, wedges)
   prove sections[0] is :plain(_) and sections.size > 2
-  prove is_well_spaced(sections, 1, wedges) and is_in_step(sections, 1, wedges)
-  prove is_knittable(sections[0], wedges, yoke.request.max_run)
   prove sections[1].before() == sections[0].after()
 }
 
@@ -64,8 +61,6 @@ proof fn spacer_shrinks(yoke: Yoke, at: Int, stitches: Int, plain: Int, left: In
   claim shrunk(stitches, plain + 1) <= next <= left
   claim rounds_below(yoke.sections, at + 1) == rounds_below(yoke.sections, at) + 1
 
-  shaping.shrinks_again(stitches, plain)
-  prove is_knittable(yoke.sections[at], yoke.wedges, yoke.request.max_run)
   prove 3 * next >= 2 * left and next <= left
 }
 
@@ -93,23 +88,20 @@ proof fn follow(
   claim course.frame.top <= left and round + plain <= course.frame.rounds
 
   (sections, wedges, frame) = (yoke.sections, yoke.wedges, course.frame)
-  prove plain <= 4 by { prove is_well_spaced(sections, at - 1, wedges) }
   if at < sections.size and sections[at] is :band(band) {
     end = round + plain + band.motif.rows.size
-    prove is_well_spaced(sections, at, wedges)
-    prove band.stitches == left * wedges and sections[at + 1].before() == left * wedges
-    prove rounds_below(sections, at + 1) == rounds_below(sections, at) + band.motif.rows.size
     spacer_shrinks(yoke, at + 1, left, 0, left)
     follow(yoke, course, at + 2, 1, end, left, sections[at + 1].after() / wedges)
     band_has_room(yoke, course, at, round + plain, left)
     prove tapers_to(course, round, stitches, plain, left)
     prove band_leads_on(course, round + plain, left)
-    prove can_go_on(course, round, stitches)
   } else if at < sections.size and is_spacer(sections[at], wedges) {
     spacer_shrinks(yoke, at, stitches, plain, left)
     follow(yoke, course, at + 1, plain + 1, round, stitches, sections[at].after() / wedges)
   } else {
     frame_ends(yoke, at, left)
+
+    // The yoke's last plain rounds are a way to finish.
     prove can_finish(course, round, stitches)
   }
 }
@@ -127,13 +119,8 @@ proof fn band_has_room(yoke: Yoke, course: Course, at: Int, round: Int, stitches
   }
 
   if yoke.sections[at] is :band(band) {
-    first = rounds_below(yoke.sections, at)
-    prove is_knittable(yoke.sections[at], yoke.wedges, yoke.request.max_run)
     prove is_on_the_shoulder(yoke.sections, at, yoke.request)
-    prove not is_too_tight(yoke.request, first, band.stitches)
-    prove not is_too_loose(yoke.request, first + band.motif.rows.size - 1, band.stitches)
     prove band.stitches / yoke.wedges == stitches
-    prove has_room(course, round, stitches, band.motif)
   }
 }
 
@@ -146,12 +133,7 @@ proof fn frame_ends(yoke: Yoke, at: Int, left: Int) {
   claim rounds_below(yoke.sections, at)
     == yoke.request.depth - min(yoke.request.neck % yoke.wedges, 1)
 
-  prove rounds_below(yoke.sections, yoke.sections.size) == yoke.request.depth
-
   if at < yoke.sections.size {
-    prove is_in_step(yoke.sections, at, yoke.wedges)
     prove is_knittable(yoke.sections[at], yoke.wedges, yoke.request.max_run)
-    prove at == yoke.sections.size - 1 and yoke.sections[at].before() == left * yoke.wedges
-    prove rounds_below(yoke.sections, at + 1) == rounds_below(yoke.sections, at) + 1
   }
 }
