@@ -51,6 +51,24 @@ test "the same holds for evenly spread jobs" {
   for job in model.jobs(400) { _ = check_against_model(job.request(), job.motifs()) }
 }
 
+// A stack that broke a rule would panic in lay_out, and no proof rules that out.
+test "the same holds for every tiny yoke" {
+  set_time_limit(120s)
+  collections: List<List<Motif>> = [
+    [drawn("stripes", "# .")],
+    [drawn("seeds", "#.")],
+    [drawn("dots", ".#. ... .#."), drawn("too long", "#...."), drawn("hooks", "##.. #...")],
+  ]
+  motifs = collections[each(0..3)]
+  for chest in 1..=48 {
+    for neck in 1..=chest {
+      for depth in 1..=12 {
+        _ = check_against_model(Request { chest, neck, depth, max_run: 3 }, motifs)
+      }
+    }
+  }
+}
+
 test "the same holds for a sweater, in any variation" (seed: Int, variation: Int) {
   set_time_limit(120s)
   job = model.sweater(seed)

@@ -5,6 +5,7 @@ import system
 import ./chart
 import ./collection
 import ./design
+import ./fitting { has_a_stack }
 import ./motif { Motif }
 import ./nearby
 import ./palette { Palette }
@@ -50,6 +51,8 @@ fn read_motifs(file: cli.File?) -> List<Motif> {
 }
 
 fn no_fit_message(request: Request, motifs: [Motif]) -> Text {
+  proved require not has_a_stack(request, motifs)
+
   offers = nearby.workable(request, motifs)
   advice = if not offers.is_empty() {
     "These work:{offers.map(offer => "\n  {as_options(offer)}").join("")}"
