@@ -34,3 +34,8 @@ test "a motif's name can't break the drawing" {
   yoke = design.design(request, [drawn("<b> & co", "#.")], 1) else panic("no stack fits")
   expect draw(yoke, Palette()).contains("&lt;b&gt; &amp; co: 12 repeats of 2 = 24 sts")
 }
+
+test "the key shows the second band's color too" {
+  (_, key) = draw(small_yoke(), Palette()).cut_text("knit in MC")
+  expect key?.contains("#1f3a5f") == true and key?.contains("#b0452b") == true
+}
