@@ -14,6 +14,7 @@ from xml.etree import ElementTree
 
 SVG = "{http://www.w3.org/2000/svg}"
 CELL = 20
+CHAR_WIDTH = 7
 DEFAULT_YARNS = ["#f4ecdc", "#1f3a5f", "#b0452b"]
 
 
@@ -99,6 +100,28 @@ def charted_bands(svg):
     return bands
 
 
+def check_key(svg, letters, rounds):
+    """Each kind of square in the chart is in the key, to the left of its meaning and on the page."""
+    meanings, samples, reached = {}, "", 0
+    elements = list(svg.getroot())
+    for element in elements[elements.index(svg.find(f"{SVG}rect[@stroke='#999']")):]:
+        if element.tag == SVG + "rect":
+            assert int(element.get("x")) >= reached
+            reached = int(element.get("x")) + CELL
+            samples += "" if element.get("fill") == "none" else letters[element.get("fill")]
+        elif element.tag == SVG + "text":
+            assert int(element.get("x")) >= reached
+            reached = int(element.get("x")) + CHAR_WIDTH * len(element.text)
+            meanings[element.text], samples = samples, ""
+            if element.text == "one repeat":
+                break
+
+    contrasts = "".join(sorted(set(re.findall(r"\d", "".join(rounds)))))
+    expected = {"knit in MC": "M", "knit in CC": contrasts, "k2tog in MC": "M", "one repeat": ""}
+    assert meanings == expected, f"the key has {meanings}, and needs {expected}"
+    assert reached <= int(svg.getroot().get("width"))
+
+
 def pictured_rounds(svg, letters):
     """Places each stitch by its angle, clockwise from the top. Decreases aren't marked here."""
     turns = [0] + [float(use.get("transform")[len("rotate("):-1]) for use in svg.iter(SVG + "use")]
@@ -181,6 +204,7 @@ def check_outputs(pattern, counts, motifs, yarns):
     chart, picture = ElementTree.parse("chart.svg"), ElementTree.parse("yoke.svg")
     assert charted_rounds(chart, letters) == rounds
     assert charted_bands(chart) == bands
+    check_key(chart, letters, rounds)
     assert pictured_rounds(picture, letters) == [stitches.replace("D", "M") for stitches in rounds]
     for svg in chart, picture:
         assert title in [element.text for element in svg.iter(SVG + "text")]
@@ -213,6 +237,9 @@ assert check((97, 97, 20, 2)) == "offered"
 
 AWKWARD = {"<hooks> & 'éyes'": ["##...", "#..#."], "spot": ["...#..."]}
 assert check((251, 90, 48, 3), AWKWARD) == "made"
+
+# With ten contrast colors, the key is wider than the grid.
+assert check((96, 48, 150, 2), yarns=[f"#0000{blue:02x}" for blue in range(11)]) == "made"
 
 # The largest yoke that the command takes.
 assert check((2000, 100, 500, 5)) == "made"
