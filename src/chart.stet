@@ -11,6 +11,7 @@ const cell = 20
 const margin = 30
 const grid_top = 96
 const labels_offset = 44  // From the grid's right edge, past the round numbers.
+const key_width = 480     // Without its squares in the contrast colors.
 const line_height = 20
 const note_chars = 84
 const char_width = 7  // A generous guess, for sizing the page.
@@ -30,8 +31,9 @@ fn Grid.y(self, round: Int) -> Int { @bottom() - round * cell }
 pub fn draw(yoke: Yoke, palette: Palette) -> Text {
   grid = Grid { columns: yoke.request.chest / yoke.wedges, rounds: yoke.request.depth }
   parts = rounds.parts(yoke)
+  contrasts = palette.contrasts.first_items(parts.count(part => part is :band(..)))
   var squares = List<Html>(), marks = List<Html>(), notes = reading_notes(yoke)
-  var width = 2 * margin + note_chars * char_width
+  var width = 2 * margin + max(note_chars * char_width, key_width + contrasts.size * cell)
   for part in parts {
     contrast = if part is :band(number, _, _) { palette.contrast(number) } else { palette.main }
     for round in part.rounds() {
@@ -61,7 +63,7 @@ pub fn draw(yoke: Yoke, palette: Palette) -> Text {
     <rect width="{width}" height="{height}" fill="#fff"/>
     <text x="{margin}" y="44" font-size="20" font-weight="bold">Round yoke: one wedge</text>
     {text(margin, 68, written.summary(yoke))}{squares}{marks}{grid.stitch_numbers()}
-    {key(key_top, palette)}{note_lines}</svg>
+    {key(key_top, palette.main, contrasts)}{note_lines}</svg>
 
     """
   svg.xml()
@@ -131,18 +133,21 @@ fn Grid.mark(self, part: Part, label: Str) -> Html {
     """
 }
 
-fn key(top: Int, palette: Palette) -> Html {
+fn key(top: Int, main: Color, contrasts: [Color]) -> Html {
+  swatches = List.filled_by(
+    contrasts.size,
+    at => square(margin + 130 + at * cell, top, :contrast, contrasts[at]),
+  )
+  rest = margin + 130 + contrasts.size * cell
   samples = [
-    square(margin, top, :main, palette.main),
-    text(margin + 28, top + 14, "knit in MC"),
-    square(margin + 130, top, :contrast, palette.contrast(1)),
-    text(margin + 158, top + 14, "knit in CC"),
-    square(margin + 260, top, :k2tog, palette.main),
-    text(margin + 288, top + 14, "k2tog in MC"),
-    text(margin + 428, top + 14, "one repeat"),
+    text(rest + 8, top + 14, "knit in CC"),
+    square(rest + 110, top, :k2tog, main),
+    text(rest + 138, top + 14, "k2tog in MC"),
+    text(rest + 278, top + 14, "one repeat"),
   ]
   """
-    {samples}<rect x="{margin + 400}" y="{top}" width="{cell}" height="{cell}" fill="none"
+    {square(margin, top, :main, main)}{text(margin + 28, top + 14, "knit in MC")}{swatches}
+    {samples}<rect x="{rest + 250}" y="{top}" width="{cell}" height="{cell}" fill="none"
       stroke="#e6007e" stroke-width="2.5"/>
     """
 }
