@@ -31,6 +31,14 @@ test "if no small change is enough, a larger one is offered" {
   expect workable(request, motifs) == [Request { ..request, chest: 208 }]
 }
 
+test "a yoke that needs a few stitches and a few rounds changed is offered both" {
+  motifs = [drawn("large", "{"#.".repeat(11)} ".repeat(15))]
+  request = Request { chest: 297, neck: 114, depth: 64, max_run: 5 }
+  expect model.fits(Request { chest: 295, neck: 118, depth: 61, max_run: 5 }, motifs)
+  expect workable(request, motifs).size == 1
+  check_offers(request, motifs)
+}
+
 fn distance(one: Request, other: Request) -> Int {
   (one.chest - other.chest).abs() + (one.neck - other.neck).abs()
 }
