@@ -8,11 +8,23 @@ import ./routes
 const reach = 24
 const most_count_offers = 3
 
+spec fn is_close(other: Request, request: Request) -> Bool {
+  stitches = (other.chest - request.chest).abs() + (other.neck - request.neck).abs()
+  other.max_run == request.max_run and stitches + (other.depth - request.depth).abs() <= 12
+}
+
 // Returns requests that a stack does fit: the nearest stitch counts, then the nearest depth, and
 // then the shortest longer run. Each changes only that, unless no such change is enough.
 pub fn workable(request: Request, collection: [Motif]) -> List<Request> {
   // None of them is refused in its turn, since `design` gives up only where there's no stack.
   claim every offer in result { has_a_stack(offer, collection) }
+
+  // If any close counts work, she's offered some.
+  claim every other: Request {
+    if is_close(other, request) and has_a_stack(other, collection) {
+      any offer in result { is_close(offer, request) }
+    }
+  }
 
   motifs = allowed_sizes(collection, request.max_run)
   var offers = other_counts(request, motifs)
