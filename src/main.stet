@@ -57,7 +57,10 @@ fn no_fit_message(request: Request, motifs: [Motif]) -> Text {
   advice = if not offers.is_empty() {
     "These work:{offers.map(offer => "\n  {as_options(offer)}").join("")}"
   } else if motifs.any(motif => motif.is_allowed(request.max_run)) {
-    "Nor does any nearby count. Narrower or shorter motifs fit more easily."
+    """
+      Nor do any counts within {nearby.close} stitches and rounds of those, in all.
+      Narrower or shorter motifs fit more easily.
+      """
   } else {
     "Every motif was left out."
   }

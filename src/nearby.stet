@@ -1,12 +1,15 @@
 // What to offer a knitter when no stack fits her counts.
 import ./fitting { fits, has_a_stack, has_sizes_of, usable }
 import ./motif { Motif }
-import ./request { Request, Rounds, Stitches, max_rounds }
+import ./request { Request, Rounds, Stitches, max_rounds, max_stitches }
 import ./routes
 
 // The changes to the chest and the neck add up to this many stitches at most.
 const reach = 24
 const most_count_offers = 3
+
+// Every change of up to this many stitches and rounds in all is tried.
+pub const close = 12
 
 spec fn is_close(other: Request, request: Request) -> Bool {
   stitches = (other.chest - request.chest).abs() + (other.neck - request.neck).abs()
@@ -14,7 +17,8 @@ spec fn is_close(other: Request, request: Request) -> Bool {
 }
 
 // Returns requests that a stack does fit: the nearest stitch counts, then the nearest depth, and
-// then the shortest longer run. Each changes only that, unless no such change is enough.
+// then the shortest longer run. Each changes only that. Stitches and rounds are changed together
+// only where neither alone comes close.
 pub fn workable(request: Request, collection: [Motif]) -> List<Request> {
   // None of them is refused in its turn, since `design` gives up only where there's no stack.
   claim every offer in result { has_a_stack(offer, collection) }
@@ -29,6 +33,8 @@ pub fn workable(request: Request, collection: [Motif]) -> List<Request> {
   motifs = allowed_sizes(collection, request.max_run)
   var offers = other_counts(request, motifs)
   if other_depth(request, motifs) is some(offer) { offers.push(offer) }
+  has_a_close_one = offers.any(offer => distance_between(offer, request) <= close)
+  if not has_a_close_one and closest(request, motifs) is some(offer) { offers.push(offer) }
   if offers.is_empty() and resized(request, motifs) is some(offer) { offers.push(offer) }
   if longer_run(request, collection) is some(offer) { offers.push(offer) }
   offers
@@ -37,7 +43,7 @@ pub fn workable(request: Request, collection: [Motif]) -> List<Request> {
 // Whether a motif fits depends only on its size, so one of each size will do.
 fn allowed_sizes(collection: [Motif], max_run: Stitches) -> List<Motif> {
   claim every request: Request {
-    if request.max_run == max_run and fits(request, result) { has_a_stack(request, collection) }
+    if request.max_run == max_run { fits(request, result) == has_a_stack(request, collection) }
   }
 
   var motifs = collection.filter(motif => motif.is_allowed(max_run))
@@ -45,9 +51,8 @@ fn allowed_sizes(collection: [Motif], max_run: Stitches) -> List<Motif> {
   motifs.sort_by(motif => (motif.width(), motif.height()))
   motifs.dedup_by(motif => (motif.width(), motif.height()))
   prove every motif in motifs { allowed.has(motif) }
-  prove every request: Request {
-    if fits(request, motifs) { fits(request, allowed) }
-  } by {
+  prove every request: Request { fits(request, motifs) == fits(request, allowed) } by {
+    fitting.only_sizes_matter(request, allowed, motifs)
     fitting.only_sizes_matter(request, motifs, allowed)
   }
 
@@ -106,6 +111,55 @@ fn other_depth(request: Request, motifs: [Motif]) -> Request? {
   }
 
   none
+}
+
+// Some yokes are only a few stitches and a few rounds from fitting, but need both.
+fn closest(request: Request, motifs: [Motif]) -> Request? {
+  claim match result {
+    some(offer) => is_close(offer, request) and fits(offer, motifs)
+    none => every other: Request { not (is_close(other, request) and fits(other, motifs)) }
+  }
+
+  candidates = close_to(request).sorted_by(other => distance_between(other, request))
+  for candidate in candidates {
+    if routes.any_stack_fits(candidate, motifs) { return candidate }
+  }
+
+  none
+}
+
+fn close_to(request: Request) -> List<Request> {
+  claim every other: Request { result.has(other) == is_close(other, request) }
+
+  var found = List<Request>()
+  for chest in max(request.chest - close, 1)..min(request.chest + close, max_stitches) + 1 {
+    invariant every other: Request {
+      found.has(other) == (is_close(other, request) and other.chest < chest)
+    }
+
+    for neck in max(request.neck - close, 1)..min(request.neck + close, chest) + 1 {
+      invariant every other: Request {
+        found.has(other) == (is_close(other, request) and (other.chest, other.neck) < (chest, neck))
+      }
+
+      for depth in max(request.depth - close, 1)..min(request.depth + close, max_rounds) + 1 {
+        invariant every other: Request {
+          found.has(other)
+            == (is_close(other, request)
+              and (other.chest, other.neck, other.depth) < (chest, neck, depth))
+        }
+
+        candidate = Request { ..request, chest, neck, depth }
+        if distance_between(candidate, request) <= close { found.push(candidate) }
+      }
+    }
+  }
+
+  found
+}
+
+fn distance_between(one: Request, other: Request) -> Int {
+  (one.chest - other.chest).abs() + (one.neck - other.neck).abs() + (one.depth - other.depth).abs()
 }
 
 // The last resort changes the chest, the neck and the depth together, by up to three tenths each.

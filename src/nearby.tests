@@ -71,12 +71,36 @@ fn check_offers(request: Request, motifs: [Motif]) {
     .first_where(other => works(other, motifs))
   var expected = counts
   if depth is some(offer) { expected.push(offer) }
+  if expected.all(offer => change(request, offer) > 12)
+      and nearest_close(request, motifs) is some(offer) {
+    expected.push(offer)
+  }
+
   if expected.is_empty() and nearest_resized(request, motifs) is some(offer) {
     expected.push(offer)
   }
 
   if run is some(offer) { expected.push(offer) }
   expect offers == expected
+}
+
+fn change(one: Request, other: Request) -> Int {
+  distance(one, other) + (one.depth - other.depth).abs()
+}
+
+fn nearest_close(request: Request, motifs: [Motif]) -> Request? {
+  usable = model.usable(motifs, request.max_run)
+  var found = List<Request>()
+  for choice in 0..25 * 25 * 25 {
+    chest = request.chest + choice / 625 - 12
+    neck = request.neck + choice / 25 % 25 - 12
+    depth = request.depth + choice % 25 - 12
+    if not (1 <= neck <= chest and depth >= 1) { continue }
+    other = Request { ..request, chest, neck, depth }
+    if change(request, other) <= 12 and routes.any_stack_fits(other, usable) { found.push(other) }
+  }
+
+  found.min_by(other => change(request, other))
 }
 
 fn nearest_resized(request: Request, motifs: [Motif]) -> Request? {
@@ -96,7 +120,7 @@ fn nearest_resized(request: Request, motifs: [Motif]) -> Request? {
     if works(other, motifs) { found.push((tenths.sum(tenth => tenth.abs()), other)) }
   }
 
-  found.min_by(((change, _)) => change).map(((_, other)) => other)
+  found.min_by(((tenths, _)) => tenths).map(((_, other)) => other)
 }
 
 fn check_none_nearer(request: Request, motifs: [Motif], limit: Int) {
