@@ -71,6 +71,16 @@ test "when nothing fits, counts that do are offered" with scenarios {
   })
 }
 
+test "counts are offered even if the run has to be longer too" with scenarios {
+  with_tool(() => {
+    write_file("blocks.txt", "blocks\n###...###...\n...###...###\n")
+    outcome = run_command("blocks.txt --chest 46 --neck 40 --depth 6 --max-run 2")
+    offered = "--chest 48 --neck 40 --depth 6 --max-run 3"
+    expect run_command("blocks.txt {offered}").exit_code == 0
+    expect outcome.exit_code == 1 and outcome.stderr.ends_with("These work:\n  {offered}\n")
+  })
+}
+
 test "the drawings are saved in the folder and colors that were asked for" with scenarios {
   with_tool(() => {
     expect run_command("{sweater} -o new/folder --main black --contrast #ffaa00").exit_code == 0
