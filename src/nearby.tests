@@ -1,3 +1,4 @@
+import random
 import ./design
 import ./model { Job }
 import ./samples { drawn }
@@ -153,6 +154,29 @@ test "the same holds for sweaters" {
     if model.fits(job.request, job.motifs) { continue }
     refused += 1
     check_offers(job.request, job.motifs)
+  }
+
+  expect refused > 25
+}
+
+test "a knitter who's close to a yoke that fits gets an offer, however short her run" {
+  set_time_limit(120s)
+  var rng = random.new(1), refused = 0
+  for job in model.jobs(200) {
+    (good, motifs) = (job.request(), job.motifs())
+    if not model.fits(good, motifs) { continue }
+    neck = good.neck - rng.below(5)
+    asked = Request {
+      chest: max(good.chest - rng.below(5), neck),
+      neck,
+      depth: max(good.depth + rng.below(9) - 4, 1),
+      max_run: 1 + rng.below(3),
+    }
+
+    if model.fits(asked, motifs) { continue }
+    refused += 1
+    offers = workable(asked, motifs)
+    expect offers.size > 0 and offers.all(offer => model.fits(offer, motifs))
   }
 
   expect refused > 25
