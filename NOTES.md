@@ -19,6 +19,6 @@
 - Among the stacks that fit, the choice favors a close fit, narrow wedges, no odd stitches, two plain rounds between bands, tall and short motifs in turn, and no motif twice. It's a good stack, and not always the best one. The same input always gives the same stack.
 - A symmetrical motif's repeat is turned to start on the mirror line nearest to its edge, so that the bands line up to within half a stitch. Other motifs start as they were drawn.
 - A motif needs both colors, and a name that no other has.
-- The offers are up to three pairs of chest and neck counts, within 24 stitches in all, and the nearest depth. If none of those is within 12 stitches and rounds in all, the nearest change of both that is within 12 is added. If there's still no offer, all three are changed by whole tenths, up to three. The shortest longer run that would work is offered too. There may be no offer at all.
+- The offers are up to three pairs of chest and neck counts, within 24 stitches in all, and the nearest depth. If none of those is within 12 stitches and rounds in all, the nearest change of both that is within 12 is added. If there's still no offer, all three are changed by whole tenths, up to three. The shortest longer run that would work is offered too. If that leaves nothing, I get the offers for the shortest longer run that has any. There may still be none.
 - The yarns are cream, with navy and rust in turn, unless others are given.
 - The drawings replace any earlier `yoke.svg` and `chart.svg`, but never the collection. The pattern goes to standard output, and all else to standard error.

@@ -16,19 +16,39 @@ spec fn is_close(other: Request, request: Request) -> Bool {
   other.max_run == request.max_run and stitches + (other.depth - request.depth).abs() <= 12
 }
 
+// If any close counts work, the knitter is offered some.
+spec fn is_close_if_possible(offers: [Request], request: Request, collection: [Motif]) -> Bool {
+  every other: Request {
+    if is_close(other, request) and has_a_stack(other, collection) {
+      any offer in offers { is_close(offer, request) }
+    }
+  }
+}
+
 // Returns requests that a stack does fit: the nearest stitch counts, then the nearest depth, and
 // then the shortest longer run. Each changes only that. Stitches and rounds are changed together
 // only where neither alone comes close.
 pub fn workable(request: Request, collection: [Motif]) -> List<Request> {
   // None of them is refused in its turn, since `design` gives up only where there's no stack.
   claim every offer in result { has_a_stack(offer, collection) }
+  claim is_close_if_possible(result, request, collection)
 
-  // If any close counts work, she's offered some.
-  claim every other: Request {
-    if is_close(other, request) and has_a_stack(other, collection) {
-      any offer in result { is_close(offer, request) }
-    }
+  var offers = with_the_same_run(request, collection)
+  if longer_run(request, collection) is some(offer) { offers.push(offer) }
+  if not offers.is_empty() { return offers }
+
+  // The motifs that were left out may need other counts as well as a longer run.
+  for max_run in longer_runs(request, collection) {
+    offers = with_the_same_run(Request { ..request, max_run }, collection)
+    if not offers.is_empty() { break }
   }
+
+  offers
+}
+
+fn with_the_same_run(request: Request, collection: [Motif]) -> List<Request> {
+  claim every offer in result { has_a_stack(offer, collection) }
+  claim is_close_if_possible(result, request, collection)
 
   motifs = allowed_sizes(collection, request.max_run)
   var offers = other_counts(request, motifs)
@@ -36,7 +56,6 @@ pub fn workable(request: Request, collection: [Motif]) -> List<Request> {
   has_a_close_one = offers.any(offer => distance_between(offer, request) <= close)
   if not has_a_close_one and closest(request, motifs) is some(offer) { offers.push(offer) }
   if offers.is_empty() and resized(request, motifs) is some(offer) { offers.push(offer) }
-  if longer_run(request, collection) is some(offer) { offers.push(offer) }
   offers
 }
 
@@ -190,13 +209,18 @@ fn resized(request: Request, motifs: [Motif]) -> Request? {
 fn longer_run(request: Request, collection: [Motif]) -> Request? {
   claim if result is some(offer) { has_a_stack(offer, collection) }
 
-  var runs =
-    collection.map(motif => motif.longest_run()).filter(run => run > request.max_run).sorted()
-  runs.dedup()
-  for max_run in runs {
+  for max_run in longer_runs(request, collection) {
     candidate = Request { ..request, max_run }
     if routes.any_stack_fits(candidate, allowed_sizes(collection, max_run)) { return candidate }
   }
 
   none
+}
+
+// The runs at which more motifs are allowed, from the shortest.
+fn longer_runs(request: Request, collection: [Motif]) -> List<Int> {
+  var runs =
+    collection.map(motif => motif.longest_run()).filter(run => run > request.max_run).sorted()
+  runs.dedup()
+  runs
 }

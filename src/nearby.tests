@@ -82,7 +82,25 @@ fn check_offers(request: Request, motifs: [Motif]) {
   }
 
   if run is some(offer) { expected.push(offer) }
-  expect offers == expected
+  if expected.is_empty() {
+    check_with_a_longer_run(request, motifs, offers)
+  } else {
+    expect offers == expected
+  }
+}
+
+// The offers have to be those that she'd get by asking again, with the next run that allows more.
+fn check_with_a_longer_run(request: Request, motifs: [Motif], offers: [Request]) {
+  allowed = model.usable(motifs, request.max_run).size
+  longer = List
+    .filled_by(24, at => Request { ..request, max_run: request.max_run + at + 1 })
+    .first_where(other => model.usable(motifs, other.max_run).size > allowed)
+  if longer is some(again) {
+    expect offers == workable(again, motifs)
+    check_offers(again, motifs)
+  } else {
+    expect offers.is_empty()
+  }
 }
 
 fn change(one: Request, other: Request) -> Int {
