@@ -106,3 +106,25 @@ test "a drawing that can't be saved is reported" with scenarios {
     expect outcome.exit_code == 3 and outcome.stdout == "" and outcome.stderr.contains("mine.txt")
   })
 }
+
+const first_yoke = "--chest 24 --neck 24 --depth 3 --max-run 5"
+const second_yoke = "--chest 32 --neck 32 --depth 3 --max-run 5"
+
+// The chest count on each drawing that's there.
+fn chests_drawn() -> List<Int> {
+  ["yoke.svg", "chart.svg"].filter_map(name => {
+    svg = try read_file(name)
+    expect svg.trim().ends_with("</svg>")
+    [24, 32].first_where(chest => svg.contains("{chest} to {chest} sts")) else panic("another yoke")
+  })
+}
+
+test "if one drawing can't be replaced, nor is the other" with scenarios {
+  with_tool(() => {
+    expect run_command(first_yoke).exit_code == 0
+    name = each("chart.svg", "yoke.svg")
+    scenarios.main_host().edit_disk(disk => { disk.denied = [name] })
+    expect run_command(second_yoke).exit_code == 3
+    expect chests_drawn() == [24, 24]
+  })
+}
