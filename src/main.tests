@@ -128,3 +128,19 @@ test "if one drawing can't be replaced, nor is the other" with scenarios {
     expect chests_drawn() == [24, 24]
   })
 }
+
+test "whatever fails, the drawings that are left show one yoke" with scenarios {
+  with_tool(() => {
+    expect run_command(first_yoke).exit_code == 0
+    outcome = simulate(() => run_command(second_yoke))
+    expect Set.of(chests_drawn()).size <= 1
+    if outcome.exit_code == 0 { expect chests_drawn() == [32, 32] }
+
+    expect run_command(second_yoke).exit_code == 0
+    expect chests_drawn() == [32, 32]
+  })
+}
+
+test "two runs at once leave the drawings of one of them" with scenarios {
+  with_tool(() => scenarios.check_concurrent(first_yoke, second_yoke))
+}
