@@ -21,4 +21,5 @@
 - A motif needs both colors, and a name that no other has.
 - The offers are up to three pairs of chest and neck counts, within 24 stitches in all, and the nearest depth. If none of those is within 12 stitches and rounds in all, the nearest change of both that is within 12 is added. If there's still no offer, all three are changed by whole tenths, up to three. The shortest longer run that would work is offered too. If that leaves nothing, I get the offers for the shortest longer run that has any. There may still be none.
 - The yarns are cream, with navy and rust in turn, unless others are given.
-- The drawings replace any earlier `yoke.svg` and `chart.svg`, but never the collection. The pattern goes to standard output, and all else to standard error.
+- The drawings replace any earlier `yoke.svg` and `chart.svg`, but never the collection or a symbolic link. They're replaced together: if either can't be written, both old ones stay, and runs in the same folder take turns. A crash or a disk error at the last moment can leave a drawing missing, but never two that disagree.
+- The pattern goes to standard output, and all else to standard error.

@@ -1,5 +1,6 @@
 import cli
 import colors { Color }
+import file_changes
 import io
 import system
 import ./chart
@@ -83,10 +84,27 @@ fn save_drawings(options: Options, yoke: Yoke) {
   }
 
   palette = Palette(options.main, options.contrast)
-  if options.out is some(out) { io.make_folders(out.path()) }
-  io.save(picture_file, picture.draw(yoke, palette))
-  io.save(chart_file, chart.draw(yoke, palette))
+  folder: Path = if options.out is some(out) { out.path() } else { "." }
+  io.make_folders(folder)
+  save_together(folder, [
+    ("yoke.svg", picture.draw(yoke, palette)),
+    ("chart.svg", chart.draw(yoke, palette)),
+  ])
   io.print_error("Saved {picture_file} and {chart_file}")
+}
+
+// Never leaves a new file beside an old one, or beside one from another run. The old ones stay
+// until the new ones are all written, and are gone before any of those takes its name.
+fn save_together(path: Path, files: [(Str, Text)]) {
+  folder = io.Folder.open_to_edit(path)
+  _lock = folder.lock()
+  file_changes.save_many(batch => {
+    for (name, text) in files {
+      batch.stage(folder, name, file_changes.SaveOptions { mode: 0o666 }, add => add(text))
+    }
+
+    for (name, _) in files { folder.remove(name) }
+  })
 }
 
 fn run(options: Options) {
