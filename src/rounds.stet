@@ -36,6 +36,16 @@ pub spec fn knits_plain(round: Round, plain: Plain) -> Bool {
   used_by(round) == plain.before
     and made_by(round) == plain.after
     and not round.repeat.has(:contrast)
+    and is_evenly_spread(round.repeat)
+}
+
+// All along the repeat, the decreases so far are within half of one of an even share.
+pub spec fn is_evenly_spread(repeat: [Stitch]) -> Bool {
+  used = repeat.sum(stitch => takes(stitch))
+  every made in 0..=repeat.size {
+    2 * (repeat[..made].sum(stitch => takes(stitch)) * repeat.size - made * used).abs()
+      <= repeat.size
+  }
 }
 
 pub spec fn knits_row(round: Round, row: [Yarn], stitches: Int) -> Bool {
@@ -177,6 +187,11 @@ fn plain_round(number: Int, plain: Plain) -> Round {
   times = plain.before.gcd(plain.after)
   steps = shaping.spread(plain.before / times, plain.after / times)
   repeat = steps.map(step => if step is :k2tog { Stitch.k2tog } else { Stitch.main })
+  prove repeat.sum(stitch => takes(stitch)) == plain.before / times
+  prove every made in 0..=repeat.size {
+    repeat[..made].sum(stitch => takes(stitch)) == steps[..made].sum(step => step.uses)
+  }
+
   Round { number, repeat, times }
 }
 
