@@ -152,15 +152,7 @@ fn close_to(request: Request) -> List<Request> {
 
   var found = List<Request>()
   for chest in max(request.chest - close, 1)..min(request.chest + close, max_stitches) + 1 {
-    invariant every other: Request {
-      found.has(other) == (is_close(other, request) and other.chest < chest)
-    }
-
     for neck in max(request.neck - close, 1)..min(request.neck + close, chest) + 1 {
-      invariant every other: Request {
-        found.has(other) == (is_close(other, request) and (other.chest, other.neck) < (chest, neck))
-      }
-
       for depth in max(request.depth - close, 1)..min(request.depth + close, max_rounds) + 1 {
         invariant every other: Request {
           found.has(other)

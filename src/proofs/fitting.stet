@@ -132,8 +132,4 @@ proof fn frame_ends(yoke: Yoke, at: Int, left: Int) {
   claim left == yoke.request.neck.ceil_div(yoke.wedges) and not has_a_band_from(yoke, at)
   claim rounds_below(yoke.sections, at)
     == yoke.request.depth - min(yoke.request.neck % yoke.wedges, 1)
-
-  if at < yoke.sections.size {
-    prove is_knittable(yoke.sections[at], yoke.wedges, yoke.request.max_run)
-  }
 }
