@@ -4,6 +4,7 @@
 - **Is a motif's row that's all one color an overlong run?** Taken as no. It's knitted with one yarn, like the plain rounds, so nothing floats behind it. Only rows with both colors are measured.
 - **What does "lines up" ask for?** Taken as: the yoke divides into four or more equal wedges, and every band has a whole number of repeats in each.
 - **What else does a stack need in order to "fit"?** The spec sets no bound on shape or spacing, and without one a single band on a funnel would fit. Taken as: bands stay near a shoulder's curve, with one to four plain rounds around each.
+- **How far is "nearby"?** Taken as in the line on offers below. So a collection of only one or two large motifs may get no offer, or only a depth that's far from the one asked for. The alternative is to offer the nearest counts however far away they are.
 - **What are the units?** The depth is in rounds. The chest count is all the stitches at the base of the yoke, body and sleeves together.
 
 ## Rules that must always hold

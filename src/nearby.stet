@@ -26,8 +26,7 @@ spec fn is_close_if_possible(offers: [Request], request: Request, collection: [M
 }
 
 // Returns requests that a stack does fit: the nearest stitch counts, then the nearest depth, and
-// then the shortest longer run. Each changes only that. Stitches and rounds are changed together
-// only where neither alone comes close.
+// then the shortest longer run. Each changes only that, unless no such change comes close.
 pub fn workable(request: Request, collection: [Motif]) -> List<Request> {
   // None of them is refused in its turn, since `design` gives up only where there's no stack.
   claim every offer in result { has_a_stack(offer, collection) }
