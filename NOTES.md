@@ -1,11 +1,7 @@
 # Notes
 
 ## Open questions about the spec
-- **Is a motif's row that's all one color an overlong run?** Taken as no. It's knitted with one yarn, like the plain rounds, so nothing floats behind it. Only rows with both colors are measured.
-- **What does "lines up" ask for?** Taken as: the yoke divides into four or more equal wedges, and every band has a whole number of repeats in each.
-- **What else does a stack need in order to "fit"?** The spec sets no bound on shape or spacing, and without one a single band on a funnel would fit. Taken as: bands stay near a shoulder's curve, with one to four plain rounds around each.
-- **How far is "nearby"?** Taken as in the line on offers below. So a collection of only one or two large motifs may get no offer, or only a depth that's far from the one asked for. The alternative is to offer the nearest counts however far away they are.
-- **What are the units?** The depth is in rounds. The chest count is all the stitches at the base of the yoke, body and sleeves together.
+None.
 
 ## Rules that must always hold
 1. No motif is ever cut short: each band's repeat divides its stitches exactly, and the bands line up in every wedge.
@@ -16,11 +12,16 @@
 6. The picture, the chart and the written rounds all show the same yoke.
 
 ## Other rules that a user would notice
+- The depth is in rounds. The chest count is all the stitches at the base of the yoke, body and sleeves together.
+- The bands line up when the yoke divides into four or more equal wedges, and every band has a whole number of repeats in each.
+- To fit, a stack's bands also have to stay near a shoulder's curve, with one to four plain rounds around each.
+- A motif's row that's all one color isn't an overlong run. It's knitted with one yarn, like the plain rounds, so nothing floats behind it. Only rows with both colors are measured.
 - The yoke is knitted from the chest up, with k2tog as the only decrease. It never increases, so a neck that's larger than the chest is refused.
 - Among the stacks that fit, the choice favors a close fit, narrow wedges, no odd stitches, two plain rounds between bands, tall and short motifs in turn, and no motif twice. It's a good stack, and not always the best one. The same input always gives the same stack.
 - A symmetrical motif's repeat is turned to start on the mirror line nearest to its edge, so that the bands line up to within half a stitch. Other motifs start as they were drawn.
 - A motif needs both colors, and a name that no other has.
 - The offers are up to three pairs of chest and neck counts, within 24 stitches in all, and the nearest depth. If none of those is within 12 stitches and rounds in all, the nearest change of both that is within 12 is added. If there's still no offer, all three are changed by whole tenths, up to three. The shortest longer run that would work is offered too. If that leaves nothing, I get the offers for the shortest longer run that has any. There may still be none.
+- "Nearby" goes no further than those offers. So a collection of only one or two large motifs may get no offer, or only a depth that's far from the one asked for.
 - The yarns are cream, with navy and rust in turn, unless others are given.
 - The drawings replace any earlier `yoke.svg` and `chart.svg`, but never the collection or a symbolic link. They're replaced together: if either can't be written, both old ones stay, and runs in the same folder take turns. A crash or a disk error at the last moment can leave a drawing missing, but never two that disagree.
 - The pattern goes to standard output, and all else to standard error.
