@@ -7,6 +7,8 @@ fn with_tool(scene: fn()) {
   files = [
     ("mine.txt", "checks\n#.\n.#\n\nspot\n...#...\n"),
     ("wide.txt", "wide\n#.#.#.#.#.#.\n.#.#.#.#.#.#\n"),
+    ("three.txt", "checks\n#.\n.#\n\nteeth\n..#.\n.###\n####\n\nseeds\n#.\n"),
+    ("rope.txt", "rope\n#.#.##.#..#.\n"),
     ("ragged.txt", "checks\n#.\n.#.\n"),
     ("empty.txt", "// nothing yet\n"),
   ]
@@ -15,6 +17,12 @@ fn with_tool(scene: fn()) {
 
 fn refusal(message: Str) -> CommandResult {
   CommandResult { exit_code: 2, stderr: "yoke: {message}\n" }
+}
+
+fn pattern_for(arguments: Str) -> Text {
+  outcome = run_command(arguments)
+  expect outcome.exit_code == 0
+  outcome.stdout
 }
 
 test "the built-in motifs make a sweater" with scenarios {
@@ -88,6 +96,164 @@ test "the drawings are saved in the folder and colors that were asked for" with 
       svg = read_file("new/folder/{name}") else panic("it wasn't saved")
       expect svg.contains("#000000") and svg.contains("#ffaa00") and read_file(name) is none
     }
+  })
+}
+
+test "a yoke in three contrasts isn't worded as it is in one" with scenarios {
+  with_tool(() => {
+    expect pattern_for("{sweater} --contrast navy --contrast gold --contrast red")
+      != pattern_for("{sweater} --contrast navy")
+  })
+}
+
+test "the pattern names the default yarns, and each band's" with scenarios {
+  with_tool(() => {
+    expect pattern_for("three.txt --chest 64 --neck 32 --depth 19 --max-run 3") == """
+      Round yoke: 64 to 32 sts in 19 rounds, in 8 wedges
+      Knit from the chest up. Rounds begin at the center back. Plain rounds are in MC.
+      MC: cream (#f4ecdc)
+      CC1: navy (#1f3a5f)
+      CC2: rust (#b0452b)
+
+      Round 1:   k64
+      Round 2:   k64
+      Round 3:   k64
+
+      Band 1, teeth: 16 repeats of 4 = 64 sts
+      Round 4:   k64 CC1
+      Round 5:   (k1 MC, k3 CC1) 16 times
+      Round 6:   (k2 MC, k1 CC1, k1 MC) 16 times
+
+      Round 7:   (k3, k2tog, k3) 8 times; 56 sts remain
+      Round 8:   (k3, k2tog, k2) 8 times; 48 sts remain
+      Round 9:   k48
+
+      Band 2, seeds: 24 repeats of 2 = 48 sts
+      Round 10:  (k1 MC, k1 CC2) 24 times
+
+      Round 11:  k48
+      Round 12:  k48
+      Round 13:  k48
+
+      Band 3, checks: 24 repeats of 2 = 48 sts
+      Round 14:  (k1 CC1, k1 MC) 24 times
+      Round 15:  (k1 MC, k1 CC1) 24 times
+
+      Round 16:  (k2, k2tog, k2) 8 times; 40 sts remain
+      Round 17:  (k2, k2tog, k1) 8 times; 32 sts remain
+      Round 18:  k32
+      Round 19:  k32
+
+      """
+  })
+}
+
+test "two spellings of a color are one yarn" with scenarios {
+  with_tool(() => {
+    yarns = "--main ivory --contrast navy --contrast #000080"
+    expect pattern_for("three.txt --chest 64 --neck 32 --depth 13 --max-run 3 {yarns}") == """
+      Round yoke: 64 to 32 sts in 13 rounds, in 8 wedges
+      Knit from the chest up. Rounds begin at the center back. Plain rounds are in MC.
+      MC: ivory
+      CC: navy
+
+      Round 1:   k64
+      Round 2:   k64
+
+      Band 1, teeth: 16 repeats of 4 = 64 sts
+      Round 3:   k64 CC
+      Round 4:   (k1 MC, k3 CC) 16 times
+      Round 5:   (k2 MC, k1 CC, k1 MC) 16 times
+
+      Round 6:   (k3, k2tog, k3) 8 times; 56 sts remain
+      Round 7:   (k3, k2tog, k2) 8 times; 48 sts remain
+      Round 8:   k48
+
+      Band 2, checks: 24 repeats of 2 = 48 sts
+      Round 9:   (k1 CC, k1 MC) 24 times
+      Round 10:  (k1 MC, k1 CC) 24 times
+
+      Round 11:  (k2, k2tog, k2) 8 times; 40 sts remain
+      Round 12:  (k2, k2tog, k1) 8 times; 32 sts remain
+      Round 13:  k32
+
+      """
+  })
+}
+
+test "a repeated contrast takes its turn, and one that no band reaches has no name" with scenarios {
+  with_tool(() => {
+    yarns = "--main ivory --contrast gold --contrast #ffd700 --contrast #B0452B --contrast teal"
+    expect pattern_for("three.txt --chest 64 --neck 32 --depth 19 --max-run 3 {yarns}") == """
+      Round yoke: 64 to 32 sts in 19 rounds, in 8 wedges
+      Knit from the chest up. Rounds begin at the center back. Plain rounds are in MC.
+      MC: ivory
+      CC1: gold
+      CC2: #B0452B
+
+      Round 1:   k64
+      Round 2:   k64
+      Round 3:   k64
+
+      Band 1, teeth: 16 repeats of 4 = 64 sts
+      Round 4:   k64 CC1
+      Round 5:   (k1 MC, k3 CC1) 16 times
+      Round 6:   (k2 MC, k1 CC1, k1 MC) 16 times
+
+      Round 7:   (k3, k2tog, k3) 8 times; 56 sts remain
+      Round 8:   (k3, k2tog, k2) 8 times; 48 sts remain
+      Round 9:   k48
+
+      Band 2, seeds: 24 repeats of 2 = 48 sts
+      Round 10:  (k1 MC, k1 CC1) 24 times
+
+      Round 11:  k48
+      Round 12:  k48
+      Round 13:  k48
+
+      Band 3, checks: 24 repeats of 2 = 48 sts
+      Round 14:  (k1 CC2, k1 MC) 24 times
+      Round 15:  (k1 MC, k1 CC2) 24 times
+
+      Round 16:  (k2, k2tog, k2) 8 times; 40 sts remain
+      Round 17:  (k2, k2tog, k1) 8 times; 32 sts remain
+      Round 18:  k32
+      Round 19:  k32
+
+      """
+  })
+}
+
+test "rounds with numbered yarns wrap at 80 characters" with scenarios {
+  with_tool(() => {
+    yarns = "--contrast navy --contrast gold"
+    expect pattern_for("rope.txt --chest 144 --neck 144 --depth 10 --max-run 3 {yarns}") == """
+      Round yoke: 144 to 144 sts in 10 rounds, in 12 wedges
+      Knit from the chest up. Rounds begin at the center back. Plain rounds are in MC.
+      MC: cream (#f4ecdc)
+      CC1: navy
+      CC2: gold
+
+      Round 1:   k144
+      Round 2:   k144
+
+      Band 1, rope: 12 repeats of 12 = 144 sts
+      Round 3:   (k1 MC, k1 CC1, k2 MC, k1 CC1, k1 MC, k2 CC1, k1 MC, k1 CC1, k1 MC,
+                 k1 CC1) 12 times
+
+      Round 4:   k144
+      Round 5:   k144
+      Round 6:   k144
+
+      Band 2, rope: 12 repeats of 12 = 144 sts
+      Round 7:   (k1 MC, k1 CC2, k2 MC, k1 CC2, k1 MC, k2 CC2, k1 MC, k1 CC2, k1 MC,
+                 k1 CC2) 12 times
+
+      Round 8:   k144
+      Round 9:   k144
+      Round 10:  k144
+
+      """
   })
 }
 
