@@ -3,7 +3,8 @@
 
 The three have to agree with each other and with the collection, and to lead from the chest to the
 neck. A round is a string with a letter for each stitch that it makes: M for the main color, D for a
-decrease, and a digit for each of the contrast colors.
+decrease, and one of CONTRASTS for each contrast yarn. Which color a letter stands for is read from
+the words alone.
 """
 import math
 import os
@@ -15,10 +16,21 @@ from xml.etree import ElementTree
 SVG = "{http://www.w3.org/2000/svg}"
 CELL = 20
 CHAR_WIDTH = 7
-DEFAULT_YARNS = ["#f4ecdc", "#1f3a5f", "#b0452b"]
+CONTRASTS = [chr(0x100 + at) for at in range(250)]
+DEFAULT_YARNS = ["cream (#f4ecdc)", "navy (#1f3a5f)", "rust (#b0452b)"]
+SPELLINGS = {
+    **dict.fromkeys(["navy", "NAVY", "#000080", "rgb(0 0 128)"], "#000080"),
+    **dict.fromkeys(["red", "#F00", "#ff0000ff", "hsl(0, 100%, 50%)"], "#ff0000"),
+    **dict.fromkeys(["gold", "#FFD700"], "#ffd700"),
+    "#000081": "#000081",
+}
 
 
-def from_words(words, contrast=None):
+def color_of(yarn):
+    return SPELLINGS.get(yarn) or re.search(r"#\w{6}", yarn)[0]
+
+
+def from_words(words, letters):
     work, _, note = words.partition("; ")
     repeat = re.fullmatch(r"\((.*)\) (\d+) times", work)
     steps, times = (repeat[1], int(repeat[2])) if repeat else (work, 1)
@@ -27,25 +39,28 @@ def from_words(words, contrast=None):
         if step == "k2tog":
             stitches += "D"
         else:
-            count, yarn = re.fullmatch(r"k(\d+) ?(MC|CC|)", step).groups()
-            stitches += (contrast if yarn == "CC" else "M") * int(count)
+            count, yarn = re.fullmatch(r"k(\d+)(?: (\w+))?", step).groups()
+            stitches += (letters[yarn] if yarn else "M") * int(count)
     assert note == (f"{len(stitches) * times} sts remain" if "D" in stitches else "")
     return stitches * times
 
 
-def written_rounds(pattern, contrasts):
+def written_yarns(pattern):
+    """Returns the name and the color of each yarn that the pattern lists."""
+    return [tuple(line.split(": ")) for line in pattern.split("\n\n")[0].splitlines()[2:]]
+
+
+def written_rounds(pattern, letters):
     """Returns the rounds, and each band's label with the numbers of its rounds."""
     rounds, bands = [], []
     for paragraph in re.sub(r"\n +", " ", pattern).split("\n\n")[1:]:
         lines = paragraph.splitlines()
-        contrast = None
         if heading := re.fullmatch(rf"Band {len(bands) + 1}, (.*)", lines[0]):
-            contrast = str(len(bands) % contrasts)
             del lines[0]
             bands.append((heading[1], range(len(rounds) + 1, len(rounds) + len(lines) + 1)))
         for line in lines:
             words = re.fullmatch(rf"Round {len(rounds) + 1}: +(.*)", line)[1]
-            rounds.append(from_words(words, contrast))
+            rounds.append(from_words(words, letters))
     return rounds, bands
 
 
@@ -68,7 +83,7 @@ def charted_rounds(svg, letters):
         assert {int(rect.get("y")) for rect in group.iter(SVG + "rect")} == {bottom - number * CELL}
         if str(number) in notes:
             assert number in (1, len(groups))
-            rounds.append(from_words(notes[str(number)]))
+            rounds.append(from_words(notes[str(number)], {}))
             continue
 
         squares, dotted = {}, set()
@@ -81,7 +96,7 @@ def charted_rounds(svg, letters):
                 at = (right - int(re.match(r"M(\d+)", element.get("d"))[1])) // CELL + 1
                 assert squares[at] == "M"
                 squares[at] = "D"
-        assert dotted == {at for at, letter in squares.items() if letter.isdigit()}
+        assert dotted == {at for at, letter in squares.items() if letter not in "MD"}
         rounds.append("".join(squares[at + 1] for at in range(len(squares))) * times)
     return rounds
 
@@ -116,7 +131,7 @@ def check_key(svg, letters, rounds):
             if element.text == "one repeat":
                 break
 
-    contrasts = "".join(sorted(set(re.findall(r"\d", "".join(rounds)))))
+    contrasts = "".join(sorted(set(re.findall("[^MD]", "".join(rounds)))))
     expected = {"knit in MC": "M", "knit in CC": contrasts, "k2tog in MC": "M", "one repeat": ""}
     assert meanings == expected, f"the key has {meanings}, and needs {expected}"
     assert reached <= int(svg.getroot().get("width"))
@@ -148,11 +163,24 @@ def check_band(label, rounds, motifs, wedges):
     name, *counts = re.fullmatch(r"(.*): (\d+) repeats of (\d+) = (\d+) sts", label).groups()
     repeats, width, stitches = map(int, counts)
     assert repeats * width == stitches and repeats % wedges == 0
-    fabric = [re.sub(r"\d", "#", row[::-1]).replace("M", ".") for row in reversed(rounds)]
+    fabric = [re.sub("[^MD]", "#", row[::-1]).replace("M", ".") for row in reversed(rounds)]
     assert fabric == [row[:width] * repeats for row in fabric]
     if motifs:
         turns = [[row[at:] + row[:at] for row in motifs[name]] for at in range(width)]
         assert [row[:width] for row in fabric] in turns
+
+
+def check_yarns(listed, given, rounds, bands):
+    """The bands take the contrasts in turn, and each yarn that's knitted is listed once."""
+    main, *contrasts = given
+    first_typed = {}
+    for at, (_, numbers) in enumerate(bands):
+        yarn = contrasts[at % len(contrasts)]
+        first_typed.setdefault(color_of(yarn), yarn)
+        letter = CONTRASTS[list(first_typed).index(color_of(yarn))]
+        assert set("".join(rounds[number - 1] for number in numbers)) == {"M", letter}
+    names = ["CC"] if len(first_typed) == 1 else [f"CC{at + 1}" for at in range(len(first_typed))]
+    assert listed == [("MC", main), *zip(names, first_typed.values())], listed
 
 
 def check(counts, motifs=None, yarns=None, variation=1):
@@ -187,20 +215,25 @@ def check_outputs(pattern, counts, motifs, yarns):
     chest, neck, depth, max_run = counts
     summary = rf"Round yoke: ({chest} to {neck} sts in {depth} rounds, in (\d+) wedges)\n"
     title, wedges = re.match(summary, pattern).groups()
-    rounds, bands = written_rounds(pattern, len(yarns) - 1)
+    listed = written_yarns(pattern)
+    assert listed[0][0] == "MC", "the pattern doesn't list its yarns"
+    by_name = {name: letter for (name, _), letter in zip(listed, ["M", *CONTRASTS])}
+    rounds, bands = written_rounds(pattern, by_name)
+    check_yarns(listed, yarns, rounds, bands)
+    assert max(map(len, pattern.splitlines())) <= 80
 
     needle = chest
     for stitches in rounds:
         assert len(stitches) + stitches.count("D") == needle
         needle = len(stitches)
-        if re.search(r"\d", stitches) and "M" in stitches:
+        if re.search("[^MD]", stitches) and "M" in stitches:
             assert "D" not in stitches
-            assert max(map(len, re.findall(r"\d+|M+", stitches * 2))) <= max_run
+            assert max(map(len, re.findall("[^M]+|M+", stitches * 2))) <= max_run
     assert (len(rounds), needle) == (depth, neck)
     for label, numbers in bands:
         check_band(label, [rounds[number - 1] for number in numbers], motifs, int(wedges))
 
-    letters = dict(zip(yarns, "M0123456789"))
+    letters = {color_of(yarn): by_name[name] for name, yarn in listed}
     chart, picture = ElementTree.parse("chart.svg"), ElementTree.parse("yoke.svg")
     assert charted_rounds(chart, letters) == rounds
     assert charted_bands(chart) == bands
@@ -228,6 +261,12 @@ def check_random(rng):
     return check(counts, motifs, rng.choice([yarns, yarns, None]), rng.randint(1, 99))
 
 
+def check_spellings(rng):
+    """The same few yarns recur under several spellings, often more of them than there are bands."""
+    yarns = ["#fffff0", *rng.choices(list(SPELLINGS), k=rng.randint(1, 7))]
+    return check((48, 48, rng.randint(3, 40), 3), yarns=yarns)
+
+
 ONE_CONTRAST = ["#f4ecdc", "#000080"]
 assert check((288, 96, 56, 5)) == "made"
 assert check((401, 131, 78, 7), yarns=ONE_CONTRAST, variation=4) == "made"
@@ -246,3 +285,4 @@ assert check((2000, 100, 500, 5)) == "made"
 
 outcomes = [check_random(random.Random(seed)) for seed in range(200)]
 assert outcomes.count("made") >= 100 and outcomes.count("offered") >= 20, outcomes
+assert all(check_spellings(random.Random(seed)) == "made" for seed in range(100))
