@@ -10,6 +10,7 @@ None.
 4. I never carry a yarn behind more stitches than I allowed, even where one repeat meets the next.
 5. I'm told that nothing fits only when nothing does, and any counts that I'm offered work.
 6. The picture, the chart and the written rounds all show the same yoke.
+7. The words alone tell me the yarn for every stitch, and it's the one that the picture and the chart show.
 
 ## Other rules that a user would notice
 - The depth is in rounds. The chest count is all the stitches at the base of the yoke, body and sleeves together.
@@ -22,6 +23,8 @@ None.
 - A motif needs both colors, and a name that no other has.
 - The offers are up to three pairs of chest and neck counts, within 24 stitches in all, and the nearest depth. If none of those is within 12 stitches and rounds in all, the nearest change of both that is within 12 is added. If there's still no offer, all three are changed by whole tenths, up to three. The shortest longer run that would work is offered too. If that leaves nothing, I get the offers for the shortest longer run that has any. There may still be none.
 - "Nearby" goes no further than those offers. So a collection of only one or two large motifs may get no offer, or only a depth that's far from the one asked for.
-- The yarns are cream, with navy and rust in turn, unless others are given.
+- The yarns are `cream (#f4ecdc)`, with `navy (#1f3a5f)` and `rust (#b0452b)`, unless others are given. The bands take the contrasts in turn, repeats included.
+- Two colors are one yarn if their red, green and blue are equal. It's given as I first typed it, except that a line break inside it becomes a space.
+- If the bands use one contrast yarn, it's `CC`. Several are `CC1`, `CC2` and so on, in the order that they're first knitted. The pattern begins with a line for each yarn that's knitted, and a contrast that no band reaches has no name. Rounds wrap at 80 characters.
 - The drawings replace any earlier `yoke.svg` and `chart.svg`, but never the collection or a symbolic link. They're replaced together: if either can't be written, both old ones stay, and runs in the same folder take turns. A crash or a disk error at the last moment can leave a drawing missing, but never two that disagree.
 - The pattern goes to standard output, and all else to standard error.

@@ -31,14 +31,19 @@ fn Grid.y(self, round: Int) -> Int { @bottom() - round * cell }
 pub fn draw(yoke: Yoke, palette: Palette) -> Text {
   grid = Grid { columns: yoke.request.chest / yoke.wedges, rounds: yoke.request.depth }
   parts = rounds.parts(yoke)
-  contrasts = palette.contrasts.first_items(parts.count(part => part is :band(..)))
+  contrasts = palette.knitted(yoke.band_count()).map(yarn => yarn.shade.color)
   var squares = List<Html>(), marks = List<Html>(), notes = reading_notes(yoke)
   var width = 2 * margin + max(note_chars * char_width, key_width + contrasts.size * cell)
   for part in parts {
-    contrast = if part is :band(number, _, _) { palette.contrast(number) } else { palette.main }
+    contrast = if part is :band(number, _, _) {
+      palette.contrast(number)
+    } else {
+      palette.main.color
+    }
+
     for round in part.rounds() {
       if round.in_one_wedge(yoke.wedges) is some(stitches) {
-        squares.push(grid.row(round, stitches, palette.main, contrast))
+        squares.push(grid.row(round, stitches, palette.main.color, contrast))
       } else {
         squares.push(grid.uncharted_row(round, round.stitches().ceil_div(yoke.wedges)))
         notes.push("Round {round.number}, once around: {written.plain_words(round)}.")
@@ -63,7 +68,7 @@ pub fn draw(yoke: Yoke, palette: Palette) -> Text {
     <rect width="{width}" height="{height}" fill="#fff"/>
     <text x="{margin}" y="44" font-size="20" font-weight="bold">Round yoke: one wedge</text>
     {text(margin, 68, written.summary(yoke))}{squares}{marks}{grid.stitch_numbers()}
-    {key(key_top, palette.main, contrasts)}{note_lines}</svg>
+    {key(key_top, palette.main.color, contrasts)}{note_lines}</svg>
 
     """
   svg.xml()

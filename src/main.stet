@@ -1,5 +1,4 @@
 import cli
-import colors { Color }
 import file_changes
 import io
 import system
@@ -9,7 +8,7 @@ import ./design
 import ./fitting { has_a_stack }
 import ./motif { Motif }
 import ./nearby
-import ./palette { Palette }
+import ./palette { Palette, YarnShade }
 import ./picture
 import ./request { Request, Rounds, Stitches }
 import ./written
@@ -23,8 +22,8 @@ data Options {
   depth: Rounds,              // rounds from the chest to the neck
   max_run: Stitches,          // the longest run allowed in one color
   variation: Int = 1,         // another number favors other motifs
-  main: YarnColor?,           // the main color, as in CSS (#f4ecdc by default)
-  contrast: List<YarnColor>,  // a contrast color; give several, and the bands take turns
+  main: YarnShade?,           // the main color, as in CSS (#f4ecdc by default)
+  contrast: List<YarnShade>,  // a contrast color; give several, and the bands take turns
   out: cli.File?,             // the folder to save in (this one by default)
 } where neck <= chest, "--neck can't be more than --chest"
 
@@ -34,8 +33,6 @@ Options is cli.Cli {
   contrast as "--contrast COLOR",
   out as "-o --out FOLDER"
 }
-
-type YarnColor = Color where it.alpha() == 255, "a yarn can't be transparent"
 
 // Each holds the message for the user.
 type Failure = no_fit(Text) | bad_input(Text) | not_written(Text)
@@ -74,7 +71,7 @@ fn as_options(request: Request) -> Text {
   "--chest {chest} --neck {neck} --depth {depth} --max-run {max_run}"
 }
 
-fn save_drawings(options: Options, yoke: Yoke) {
+fn save_drawings(options: Options, yoke: Yoke, palette: Palette) {
   picture_file: Path = if options.out is some(out) { "{out.path()}/yoke.svg" } else { "yoke.svg" }
   chart_file: Path = if options.out is some(out) { "{out.path()}/chart.svg" } else { "chart.svg" }
   if options.motifs is some(motifs) {
@@ -83,7 +80,6 @@ fn save_drawings(options: Options, yoke: Yoke) {
     }
   }
 
-  palette = Palette(options.main, options.contrast)
   folder: Path = if options.out is some(out) { out.path() } else { "." }
   io.make_folders(folder)
   save_together(folder, [
@@ -110,6 +106,7 @@ fn save_together(path: Path, files: [(Str, Text)]) {
 fn run(options: Options) {
   Options { chest, neck, depth, max_run, .. } = options
   request = Request { chest, neck, depth, max_run }
+  palette = Palette(options.main, options.contrast)
   motifs = read_motifs(options.motifs)
   for motif in motifs {
     if not motif.is_allowed(max_run) {
@@ -119,8 +116,8 @@ fn run(options: Options) {
 
   yoke = design.design(request, motifs, options.variation)
     else fail Failure.no_fit(no_fit_message(request, motifs))
-  save_drawings(options, yoke) catch io.Error(e) { fail Failure.not_written("{e}") }
-  io.write_stdout(written.pattern(yoke)) catch e { fail Failure.not_written("{e}") }
+  save_drawings(options, yoke, palette) catch io.Error(e) { fail Failure.not_written("{e}") }
+  io.write_stdout(written.pattern(yoke, palette)) catch e { fail Failure.not_written("{e}") }
 }
 
 fn main() -> u8 {

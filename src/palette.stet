@@ -1,14 +1,39 @@
-// The colors of the yarns in the drawings.
+// The yarns: their colors in the drawings, and their names in the words.
 import colors { Color }
 
+// A color, and the way that the knitter knows it.
+pub data Shade { color: Color, spelling: Text }
+
+pub Shade is Shown {
+  fn text(self) -> Text { @spelling }
+}
+
+pub Shade is FromText {
+  misfit = "must be a color, such as #3366cc"
+
+  fn read(text: Str) -> Shade? {
+    // CSS allows a line break between a color's parts, but the pattern has one line for a yarn.
+    Shade { color: try colors.parse(text), spelling: text.split_in(line_breaks).join(" ") }
+  }
+}
+
+const line_breaks = ascii_set("\n\r\u{b}\u{c}")
+
+// All are opaque, so two colors are equal exactly if their red, green and blue are.
+pub type YarnShade = Shade where it.color.alpha() == 255, "a yarn can't be transparent"
+
 // The bands take the contrast colors in turn.
-pub data Palette { main: Color, contrasts: List<Color> } where contrasts.size > 0
+pub data Palette { main: YarnShade, contrasts: List<YarnShade> } where contrasts.size > 0
 
-const cream = colors.rgb(0xf4, 0xec, 0xdc)
-const navy = colors.rgb(0x1f, 0x3a, 0x5f)
-const rust = colors.rgb(0xb0, 0x45, 0x2b)
+const cream = stock("cream", colors.rgb(0xf4, 0xec, 0xdc))
+const navy = stock("navy", colors.rgb(0x1f, 0x3a, 0x5f))
+const rust = stock("rust", colors.rgb(0xb0, 0x45, 0x2b))
 
-pub fn Palette.new(main: Color? = none, contrasts: [Color] = []) -> Palette {
+fn stock(name: Str, color: Color) -> YarnShade {
+  Shade { color, spelling: "{name} ({hex(color)})" }
+}
+
+pub fn Palette.new(main: YarnShade? = none, contrasts: [YarnShade] = []) -> Palette {
   Palette {
     main: main else cream,
     contrasts: if contrasts.is_empty() { [navy, rust] } else { contrasts },
@@ -16,7 +41,45 @@ pub fn Palette.new(main: Color? = none, contrasts: [Color] = []) -> Palette {
 }
 
 pub fn Palette.contrast(self, band_number: Int) -> Color {
-  @contrasts[(band_number - 1) % @contrasts.size]
+  @contrasts[(band_number - 1) % @contrasts.size].color
+}
+
+// A contrast yarn, under the name that the words and the chart give it.
+pub data NamedYarn { name: Text, shade: Shade }
+
+// The contrast yarns that so many bands use, in the order that they're first knitted.
+pub fn Palette.knitted(self, bands: Size) -> List<NamedYarn> {
+  // Every band's yarn is listed, and no other.
+  claim every band in 1..=bands {
+    any yarn in result { yarn.shade.color == @contrast(band) }
+  }
+
+  claim every yarn in result {
+    any band in 1..=bands { yarn.shade.color == @contrast(band) }
+  }
+
+  // No yarn has two names, and no name stands for two yarns.
+  claim every at, yarn in result {
+    every earlier in result[..at] {
+      earlier.shade.color != yarn.shade.color and earlier.name != yarn.name
+    }
+  }
+
+  var shades = List<Shade>()
+  for shade in @contrasts.first_items(bands) {
+    if not shades.any(earlier => earlier.color == shade.color) { shades.push(shade) }
+  }
+
+  List.filled_by(shades.size, at => NamedYarn {
+    name: if shades.size == 1 { "CC" } else { "CC{at + 1}" },
+    shade: shades[at],
+  })
+}
+
+pub fn name_of(color: Color, yarns: [NamedYarn]) -> Text {
+  claim any yarn in yarns { yarn.name == result and yarn.shade.color == color }
+
+  yarns.first_where(yarn => yarn.shade.color == color)?.name else panic("that color isn't knitted")
 }
 
 pub fn hex(color: Color) -> Text {
@@ -27,9 +90,4 @@ pub fn hex(color: Color) -> Text {
 pub fn shadow(color: Color) -> Color {
   (lightness, a, b) = color.to_oklab()
   colors.oklab(0.84 * lightness, a, b)
-}
-
-test "bands take the contrast colors in turn" {
-  expect [1, 2, 3].map(band => hex(Palette().contrast(band))) == ["#1f3a5f", "#b0452b", "#1f3a5f"]
-  expect Palette(navy, [cream]).contrast(2) == cream
 }

@@ -16,19 +16,20 @@ const round_height = 8.5
 data Ring { radius: F64, stitches: Int }
 
 pub fn draw(yoke: Yoke, palette: Palette) -> Text {
+  main = palette.main.color
   neck_radius = F64(yoke.request.neck) * stitch_width / tau
   chest_radius = neck_radius + F64(yoke.request.depth) * round_height
 
   // One wedge is drawn, and then copied around. The rounds that don't divide are drawn whole.
   var wedge = List<Html>(), odd_rounds = List<Html>()
   for part in rounds.parts(yoke) {
-    contrast = if part is :band(number, _, _) { palette.contrast(number) } else { palette.main }
+    contrast = if part is :band(number, _, _) { palette.contrast(number) } else { main }
     for round in part.rounds() {
       radius = chest_radius - F64(round.number - 1) * round_height
       ring = Ring { radius, stitches: round.stitches() }
       match round.in_one_wedge(yoke.wedges) {
-        some(stitches) => wedge.push(ring.draw(round, stitches, palette.main, contrast))
-        none => odd_rounds.push(ring.draw(round, round.in_full(), palette.main, contrast))
+        some(stitches) => wedge.push(ring.draw(round, stitches, main, contrast))
+        none => odd_rounds.push(ring.draw(round, round.in_full(), main, contrast))
       }
     }
   }
@@ -41,7 +42,7 @@ pub fn draw(yoke: Yoke, palette: Palette) -> Text {
     <title>Round yoke from above</title>
     <rect x="{corner}" y="{corner}" width="100%" height="100%" fill="#fff"/>
     <circle r="{short((neck_radius + chest_radius) / 2.0)}" fill="none"
-      stroke="{hex(shadow(palette.main))}" stroke-width="{short(chest_radius - neck_radius)}"/>
+      stroke="{hex(shadow(main))}" stroke-width="{short(chest_radius - neck_radius)}"/>
     <g stroke-width="0.7" stroke-linejoin="round">
     <g id="wedge">
     {wedge}</g>

@@ -1,5 +1,6 @@
 // The pattern in words, a round at a time.
 import unicode/wrapping
+import ./palette { Palette, name_of }
 import ./rounds { Round, Stitch }
 import ./yoke { Band, Yoke }
 
@@ -11,13 +12,16 @@ pub fn summary(yoke: Yoke) -> Text {
   "{request.chest} to {request.neck} sts in {request.depth} rounds, in {yoke.wedges} wedges"
 }
 
-pub fn pattern(yoke: Yoke) -> Text {
+pub fn pattern(yoke: Yoke, palette: Palette) -> Text {
+  yarns = palette.knitted(yoke.band_count())
   var text = """
     Round yoke: {summary(yoke)}
-    Knit from the chest up. Rounds begin at the center back. MC is the main color,
-    CC is a band's contrast color, and plain rounds are in MC.
+    Knit from the chest up. Rounds begin at the center back. Plain rounds are in MC.
+    MC: {palette.main}
 
     """
+  for yarn in yarns { text.add("{yarn.name}: {yarn.shade}\n") }
+
   var is_after_band = true
   for part in rounds.parts(yoke) {
     if is_after_band or part is :band(..) { text.add("\n") }
@@ -26,7 +30,8 @@ pub fn pattern(yoke: Yoke) -> Text {
       :plain(round) => text.add(line(round, plain_words(round)))
       :band(number, band, band_rounds) => {
         text.add("Band {number}, {band.motif.name}: {band_counts(band)}\n")
-        for round in band_rounds { text.add(line(round, band_words(round))) }
+        contrast = name_of(palette.contrast(number), yarns)
+        for round in band_rounds { text.add(line(round, band_words(round, contrast))) }
       }
     }
   }
@@ -49,14 +54,15 @@ pub fn plain_words(round: Round) -> Text {
   "{repeated(steps, round.times)}; {round.stitches()} sts remain"
 }
 
-fn band_words(round: Round) -> Text {
-  runs = round.repeat.chunks_by(stitch => stitch).map(run => (run.size, yarn_name(run[0])))
+fn band_words(round: Round, contrast: Str) -> Text {
+  runs =
+    round.repeat.chunks_by(stitch => stitch).map(run => (run.size, yarn_name(run[0], contrast)))
   if runs is [(_, yarn)] { return "k{round.stitches()} {yarn}" }
   repeated(runs.map(((count, yarn)) => "k{count} {yarn}"), round.times)
 }
 
-fn yarn_name(stitch: Stitch) -> Text {
-  if stitch is :contrast { "CC" } else { "MC" }
+fn yarn_name(stitch: Stitch, contrast: Str) -> Text {
+  if stitch is :contrast { contrast } else { "MC" }
 }
 
 fn repeated(steps: [Text], times: Int) -> Text {

@@ -5,23 +5,25 @@ import ./request { Request }
 import ./samples { small_yoke }
 
 test "a small yoke in words" {
-  expect pattern(small_yoke()) == """
+  expect pattern(small_yoke(), Palette()) == """
     Round yoke: 34 to 19 sts in 9 rounds, in 4 wedges
-    Knit from the chest up. Rounds begin at the center back. MC is the main color,
-    CC is a band's contrast color, and plain rounds are in MC.
+    Knit from the chest up. Rounds begin at the center back. Plain rounds are in MC.
+    MC: cream (#f4ecdc)
+    CC1: navy (#1f3a5f)
+    CC2: rust (#b0452b)
 
     Round 1:   (k8, k2tog, k7) 2 times; 32 sts remain
     Round 2:   k32
 
     Band 1, hooks: 8 repeats of 4 = 32 sts
-    Round 3:   (k3 MC, k1 CC) 8 times
-    Round 4:   (k2 MC, k2 CC) 8 times
+    Round 3:   (k3 MC, k1 CC1) 8 times
+    Round 4:   (k2 MC, k2 CC1) 8 times
 
     Round 5:   (k3, k2tog, k3) 4 times; 28 sts remain
     Round 6:   (k3, k2tog, k2) 4 times; 24 sts remain
 
     Band 2, dots: 8 repeats of 3 = 24 sts
-    Round 7:   (k1 MC, k1 CC, k1 MC) 8 times
+    Round 7:   (k1 MC, k1 CC2, k1 MC) 8 times
 
     Round 8:   (k2, k2tog, k2) 4 times; 20 sts remain
     Round 9:   k9, k2tog, k9; 19 sts remain
@@ -81,12 +83,12 @@ fn overlong_run(request: Request, letter: Str) -> Text { letter.repeat(request.m
 
 test "following the words knits a small yoke" (job: Job) {
   yoke = design.design(job.request(), job.motifs(), 1) else return
-  knit(job.request(), pattern(yoke))
+  knit(job.request(), pattern(yoke, Palette()))
 }
 
 test "following the words knits a sweater" {
   (chest, neck, depth) = each((288, 96, 56), (293, 97, 51), (160, 72, 30))
   request = Request { chest, neck, depth, max_run: each(2, 3, 5) }
   yoke = design.design(request, collection.built_in, 1) else panic("no stack fits")
-  knit(request, pattern(yoke))
+  knit(request, pattern(yoke, Palette()))
 }

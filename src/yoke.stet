@@ -59,6 +59,8 @@ pub type Yoke {
   // Every round of every band is near the shoulder's curve.
   claim every at in 0..@sections.size { is_on_the_shoulder(@sections, at, @request) }
 
+pub fn Yoke.band_count(self) -> Size { @sections.count(section => section is :band(_)) }
+
 pub spec fn is_knittable(section: Section, wedges: Stitches, max_run: Int) -> Bool {
   match section {
     :plain(plain) => is_gentle(plain.before, plain.after)
