@@ -26,5 +26,6 @@ None.
 - The yarns are `cream (#f4ecdc)`, with `navy (#1f3a5f)` and `rust (#b0452b)`, unless others are given. The bands take the contrasts in turn, repeats included.
 - Two colors are one yarn if their red, green and blue are equal. It's given as I first typed it, except that a line break inside it becomes a space.
 - If the bands use one contrast yarn, it's `CC`. Several are `CC1`, `CC2` and so on, in the order that they're first knitted. The pattern begins with a line for each yarn that's knitted, and a contrast that no band reaches has no name. Rounds wrap at 80 characters.
+- The chart's key has one square for each contrast yarn, with its name, and takes more rows if it needs them. With several yarns, each band's label ends with its own, as in `, in CC2`.
 - The drawings replace any earlier `yoke.svg` and `chart.svg`, but never the collection or a symbolic link. They're replaced together: if either can't be written, both old ones stay, and runs in the same folder take turns. A crash or a disk error at the last moment can leave a drawing missing, but never two that disagree.
 - The pattern goes to standard output, and all else to standard error.

@@ -2,7 +2,7 @@
 // each stitch that a round makes, so it steps in from the left as the yoke narrows.
 import colors { Color }
 import markup
-import ./palette { Palette, hex }
+import ./palette { NamedYarn, Palette, hex, name_of }
 import ./rounds { Part, Round, Stitch }
 import ./written
 import ./yoke { Yoke }
@@ -11,7 +11,8 @@ const cell = 20
 const margin = 30
 const grid_top = 96
 const labels_offset = 44  // From the grid's right edge, past the round numbers.
-const key_width = 480     // Without its squares in the contrast colors.
+const key_words_offset = cell + 8
+const key_gap = 12  // Between its entries, both across and down.
 const line_height = 20
 const note_chars = 84
 const char_width = 7  // A generous guess, for sizing the page.
@@ -30,34 +31,30 @@ fn Grid.y(self, round: Int) -> Int { @bottom() - round * cell }
 
 pub fn draw(yoke: Yoke, palette: Palette) -> Text {
   grid = Grid { columns: yoke.request.chest / yoke.wedges, rounds: yoke.request.depth }
-  parts = rounds.parts(yoke)
-  contrasts = palette.knitted(yoke.band_count()).map(yarn => yarn.shade.color)
+  main = palette.main.color
+  yarns = palette.knitted(yoke.band_count())
   var squares = List<Html>(), marks = List<Html>(), notes = reading_notes(yoke)
-  var width = 2 * margin + max(note_chars * char_width, key_width + contrasts.size * cell)
-  for part in parts {
-    contrast = if part is :band(number, _, _) {
-      palette.contrast(number)
-    } else {
-      palette.main.color
-    }
-
+  var width = 2 * margin + note_chars * char_width
+  for part in rounds.parts(yoke) {
+    contrast = if part is :band(number, _, _) { palette.contrast(number) } else { main }
     for round in part.rounds() {
       if round.in_one_wedge(yoke.wedges) is some(stitches) {
-        squares.push(grid.row(round, stitches, palette.main.color, contrast))
+        squares.push(grid.row(round, stitches, main, contrast))
       } else {
         squares.push(grid.uncharted_row(round, round.stitches().ceil_div(yoke.wedges)))
         notes.push("Round {round.number}, once around: {written.plain_words(round)}.")
       }
     }
 
-    label = label_for(part, yoke.wedges)
+    var label = label_for(part, yoke.wedges)
+    if part is :band(..) and yarns.size > 1 { label.add(", in {name_of(contrast, yarns)}") }
     marks.push(grid.mark(part, label))
-    width = max(width, grid.right() + labels_offset + label.char_count() * char_width + margin)
+    width = max(width, grid.right() + labels_offset + label_width(label) + margin)
   }
 
-  key_top = grid.bottom() + 2 * cell
+  (key_entries, key_bottom) = key(grid.bottom() + 2 * cell, width, main, yarns)
   lines = notes.flat_map(note => written.wrapped(note, note_chars))
-  notes_top = key_top + 2 * cell + 8
+  notes_top = key_bottom + cell + 8
   note_lines =
     List.filled_by(lines.size, at => text(margin, notes_top + at * line_height, lines[at]))
   height = notes_top + lines.size * line_height + margin
@@ -68,7 +65,7 @@ pub fn draw(yoke: Yoke, palette: Palette) -> Text {
     <rect width="{width}" height="{height}" fill="#fff"/>
     <text x="{margin}" y="44" font-size="20" font-weight="bold">Round yoke: one wedge</text>
     {text(margin, 68, written.summary(yoke))}{squares}{marks}{grid.stitch_numbers()}
-    {key(key_top, palette.main.color, contrasts)}{note_lines}</svg>
+    {key_entries}{note_lines}</svg>
 
     """
   svg.xml()
@@ -90,6 +87,12 @@ fn label_for(part: Part, wedges: Int) -> Text {
       if round.in_one_wedge(wedges) is none { "{change} (see below)" } else { change }
     }
   }
+}
+
+// Capitals and other scripts get extra room, or a motif's name could push its yarn off the page.
+fn label_width(label: Str) -> Int {
+  wide_chars = label.char_list().count(char => char is 'A'..='Z' or char.utf8_size() > 1)
+  (label.char_count() + wide_chars) * char_width
 }
 
 fn Grid.row(self, round: Round, stitches: [Stitch], main: Color, contrast: Color) -> Html {
@@ -138,24 +141,35 @@ fn Grid.mark(self, part: Part, label: Str) -> Html {
     """
 }
 
-fn key(top: Int, main: Color, contrasts: [Color]) -> Html {
-  swatches = List.filled_by(
-    contrasts.size,
-    at => square(margin + 130 + at * cell, top, :contrast, contrasts[at]),
-  )
-  rest = margin + 130 + contrasts.size * cell
-  samples = [
-    text(rest + 8, top + 14, "knit in CC"),
-    square(rest + 110, top, :k2tog, main),
-    text(rest + 138, top + 14, "k2tog in MC"),
-    text(rest + 278, top + 14, "one repeat"),
-  ]
-  """
-    {square(margin, top, :main, main)}{text(margin + 28, top + 14, "knit in MC")}{swatches}
-    {samples}<rect x="{rest + 250}" y="{top}" width="{cell}" height="{cell}" fill="none"
-      stroke="#e6007e" stroke-width="2.5"/>
-    """
+// Sets the key in as many rows as the page's width needs. Returns it, and its bottom edge.
+fn key(top: Int, page_width: Int, main: Color, yarns: [NamedYarn]) -> (List<Html>, Int) {
+  var stitches: List<(Stitch, Color, Text)> = [(:main, main, "knit in MC")]
+  for yarn in yarns {
+    stitches.push((:contrast, yarn.shade.color, "knit in {yarn.name}"))
+  }
+
+  stitches.push((:k2tog, main, "k2tog in MC"))
+
+  longest = stitches.map(((_, _, words)) => words.size).max() else panic("the key isn't empty")
+  column_width = key_words_offset + longest * char_width + key_gap
+  var entries = List<Html>(), x = margin, y = top
+  for (stitch, color, words) in stitches {
+    entries.push("{square(x, y, stitch, color)}{key_words(x, y, words)}")
+    x += column_width
+    if x + column_width > page_width - margin {
+      x = margin
+      y += cell + key_gap
+    }
+  }
+
+  entries.push("""
+    <rect x="{x}" y="{y}" width="{cell}" height="{cell}" fill="none"
+      stroke="#e6007e" stroke-width="2.5"/>{key_words(x, y, "one repeat")}
+    """)
+  (entries, y + cell)
 }
+
+fn key_words(x: Int, y: Int, words: Str) -> Html { text(x + key_words_offset, y + 14, words) }
 
 // A contrast stitch has a dot as well as its color, so that the chart can be printed in gray.
 fn square(x: Int, y: Int, stitch: Stitch, color: Color) -> Html {

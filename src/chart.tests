@@ -39,3 +39,20 @@ test "the key shows the second band's color too" {
   (_, key) = draw(small_yoke(), Palette()).cut_text("knit in MC")
   expect key?.contains("#1f3a5f") == true and key?.contains("#b0452b") == true
 }
+
+test "with several yarns, the key and the labels name each" {
+  svg = draw(small_yoke(), Palette())
+  expect svg.contains(">knit in CC1<") and svg.contains(">knit in CC2<")
+  expect svg.contains(">hooks: 8 repeats of 4 = 32 sts, in CC1<")
+  expect svg.contains(">dots: 8 repeats of 3 = 24 sts, in CC2<")
+}
+
+test "one yarn has one square in the key, and isn't in the labels" {
+  navy = Palette().contrasts[0]
+  svg = draw(small_yoke(), Palette(none, [navy, navy]))
+  expect svg.contains(">knit in CC<") and svg.count("CC") == 1
+}
+
+test "a label has room for characters that are as wide as the font is tall" {
+  expect label_width(each("雪", "W").repeat(20)) >= 20 * 13
+}

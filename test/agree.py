@@ -6,6 +6,7 @@ neck. A round is a string with a letter for each stitch that it makes: M for the
 decrease, and one of CONTRASTS for each contrast yarn. Which color a letter stands for is read from
 the words alone.
 """
+import itertools
 import math
 import os
 import random
@@ -115,26 +116,36 @@ def charted_bands(svg):
     return bands
 
 
-def check_key(svg, letters, rounds):
-    """Each kind of square in the chart is in the key, to the left of its meaning and on the page."""
-    meanings, samples, reached = {}, "", 0
-    elements = list(svg.getroot())
-    for element in elements[elements.index(svg.find(f"{SVG}rect[@stroke='#999']")):]:
-        if element.tag == SVG + "rect":
-            assert int(element.get("x")) >= reached
-            reached = int(element.get("x")) + CELL
-            samples += "" if element.get("fill") == "none" else letters[element.get("fill")]
-        elif element.tag == SVG + "text":
-            assert int(element.get("x")) >= reached
-            reached = int(element.get("x")) + CHAR_WIDTH * len(element.text)
-            meanings[element.text], samples = samples, ""
-            if element.text == "one repeat":
-                break
+def extent(element):
+    """Returns the left, top, right and bottom of a square or a line of text."""
+    x, y = int(element.get("x")), int(element.get("y"))
+    if element.tag == SVG + "rect":
+        return x, y, x + CELL, y + CELL
+    return x, y - 13, x + CHAR_WIDTH * len(element.text), y + 4
 
-    contrasts = "".join(sorted(set(re.findall("[^MD]", "".join(rounds)))))
-    expected = {"knit in MC": "M", "knit in CC": contrasts, "k2tog in MC": "M", "one repeat": ""}
-    assert meanings == expected, f"the key has {meanings}, and needs {expected}"
-    assert reached <= int(svg.getroot().get("width"))
+
+def check_key(svg, listed):
+    """Each yarn has one square, left of its meaning. All is on the page, and nothing overlaps."""
+    page = svg.getroot()
+    elements = [element for element in page if element.tag in (SVG + "rect", SVG + "text")]
+    start = elements.index(svg.find(f"{SVG}rect[@stroke='#999']"))
+    grid_bottom = extent(elements[start - 1])[3]
+    key_and_notes = elements[start:]
+    meanings = []
+    for square, words in itertools.pairwise(key_and_notes):
+        if square.tag == SVG + "rect":
+            _, top, right, bottom = extent(square)
+            assert right < int(words.get("x")) < right + CELL and top < int(words.get("y")) < bottom
+            meanings.append((square.get("fill"), words.text))
+    knits = [(color_of(yarn), f"knit in {name}") for name, yarn in listed]
+    assert meanings == [*knits, (knits[0][0], "k2tog in MC"), ("none", "one repeat")], meanings
+
+    boxes = [extent(element) for element in key_and_notes]
+    for left, top, right, bottom in boxes:
+        assert 0 <= left and right <= int(page.get("width"))
+        assert grid_bottom <= top and bottom <= int(page.get("height"))
+    for a, b in itertools.combinations(boxes, 2):
+        assert a[2] <= b[0] or b[2] <= a[0] or a[3] <= b[1] or b[3] <= a[1], (a, b)
 
 
 def pictured_rounds(svg, letters):
@@ -236,8 +247,11 @@ def check_outputs(pattern, counts, motifs, yarns):
     letters = {color_of(yarn): by_name[name] for name, yarn in listed}
     chart, picture = ElementTree.parse("chart.svg"), ElementTree.parse("yoke.svg")
     assert charted_rounds(chart, letters) == rounds
-    assert charted_bands(chart) == bands
-    check_key(chart, letters, rounds)
+    for charted, (label, numbers) in zip(charted_bands(chart), bands, strict=True):
+        knitted = "".join(rounds[number - 1] for number in numbers)
+        [name] = [name for name, _ in listed[1:] if by_name[name] in knitted]
+        assert charted == (label if name == "CC" else f"{label}, in {name}", numbers)
+    check_key(chart, listed)
     assert pictured_rounds(picture, letters) == [stitches.replace("D", "M") for stitches in rounds]
     for svg in chart, picture:
         assert title in [element.text for element in svg.iter(SVG + "text")]
@@ -277,8 +291,12 @@ assert check((97, 97, 20, 2)) == "offered"
 AWKWARD = {"<hooks> & 'éyes'": ["##...", "#..#."], "spot": ["...#..."]}
 assert check((251, 90, 48, 3), AWKWARD) == "made"
 
-# With ten contrast colors, the key is wider than the grid.
+# With ten contrast colors, the key takes several rows.
 assert check((96, 48, 150, 2), yarns=[f"#0000{blue:02x}" for blue in range(11)]) == "made"
+
+# A deep tube of one-row bands has the most yarns.
+MANY_YARNS = [f"#0000{blue:02x}" for blue in range(251)]
+assert check((24, 24, 500, 1), {"seeds": ["#."]}, MANY_YARNS) == "made"
 
 # The largest yoke that the command takes.
 assert check((2000, 100, 500, 5)) == "made"
