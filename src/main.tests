@@ -257,6 +257,37 @@ test "rounds with numbered yarns wrap at 80 characters" with scenarios {
   })
 }
 
+test "a contrast that's the main color is refused, whether or not it's knitted" with scenarios {
+  with_tool(() => {
+    one_band = "three.txt --chest 24 --neck 24 --depth 4 --max-run 3"
+    no_fit = "three.txt --chest 97 --neck 97 --depth 20 --max-run 3"
+    clashes: List<(Text, Text, Text)> = [
+      ("{sweater} --main navy --contrast navy --contrast gold", "navy", "navy"),
+      ("{one_band} --main navy --contrast gold --contrast #000080", "#000080", "navy"),
+      ("{no_fit} --main #b0452b", "rust (#b0452b)", "#b0452b"),
+      ("{sweater} --contrast #F4ECDC", "#F4ECDC", "cream (#f4ecdc)"),
+    ]
+    for (arguments, contrast, main_color) in clashes {
+      expect run_command(arguments)
+        == refusal("the contrast {contrast} is the same as the main color, {main_color}")
+      expect read_file("yoke.svg") is none and read_file("chart.svg") is none
+    }
+  })
+}
+
+test "colors that are merely close are allowed" with scenarios {
+  with_tool(() => {
+    pattern = pattern_for("{sweater} --main navy --contrast #000081")
+    expect pattern.contains("\nMC: navy\nCC: #000081\n")
+  })
+}
+
+test "the main color can be a default contrast once others are given" with scenarios {
+  with_tool(() => {
+    expect run_command("{sweater} --main #b0452b --contrast gold").exit_code == 0
+  })
+}
+
 test "the collection is never saved over" with scenarios {
   with_tool(() => {
     name = each("yoke.svg", "chart.svg")
