@@ -23,7 +23,14 @@ const line_breaks = ascii_set("\n\r\u{b}\u{c}")
 pub type YarnShade = Shade where it.color.alpha() == 255, "a yarn can't be transparent"
 
 // The bands take the contrast colors in turn.
-pub data Palette { main: YarnShade, contrasts: List<YarnShade> } where contrasts.size > 0
+pub type Palette { pub readonly main: YarnShade, pub readonly contrasts: List<YarnShade> }
+  where contrasts.size > 0
+  // No band is knitted in the main color.
+  claim every contrast in @contrasts { not is_one_yarn(contrast.color, @main.color) }
+
+pub spec fn is_one_yarn(a: Color, b: Color) -> Bool {
+  a.red() == b.red() and a.green() == b.green() and a.blue() == b.blue()
+}
 
 const cream = stock("cream", colors.rgb(0xf4, 0xec, 0xdc))
 const navy = stock("navy", colors.rgb(0x1f, 0x3a, 0x5f))
