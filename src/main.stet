@@ -106,7 +106,12 @@ fn save_together(path: Path, files: [(Str, Text)]) {
 fn run(options: Options) {
   Options { chest, neck, depth, max_run, .. } = options
   request = Request { chest, neck, depth, max_run }
-  palette = Palette(options.main, options.contrast)
+  palette = Palette(options.main, options.contrast) catch clash {
+    fail Failure.bad_input(
+      "the contrast {clash.contrast} is the same as the main color, {clash.main}"
+    )
+  }
+
   motifs = read_motifs(options.motifs)
   for motif in motifs {
     if not motif.is_allowed(max_run) {

@@ -40,11 +40,27 @@ fn stock(name: Str, color: Color) -> YarnShade {
   Shade { color, spelling: "{name} ({hex(color)})" }
 }
 
+pub data SameAsMain { contrast: Shade, main: Shade }
+
 pub fn Palette.new(main: YarnShade? = none, contrasts: [YarnShade] = []) -> Palette {
-  Palette {
-    main: main else cream,
-    contrasts: if contrasts.is_empty() { [navy, rust] } else { contrasts },
+  claim fails == any contrast in or_defaults(contrasts) {
+    is_one_yarn(contrast.color, (main else cream).color)
   }
+
+  claim if succeeds {
+    result.main == (main else cream) and result.contrasts == or_defaults(contrasts)
+  }
+
+  (ground, in_turn) = (main else cream, or_defaults(contrasts))
+  if in_turn.first_where(shade => shade.color == ground.color) is some(contrast) {
+    fail SameAsMain { contrast, main: ground }
+  }
+
+  Palette { main: ground, contrasts: in_turn }
+}
+
+fn or_defaults(contrasts: [YarnShade]) -> List<YarnShade> {
+  if contrasts.is_empty() { [navy, rust] } else { contrasts }
 }
 
 pub fn Palette.contrast(self, band_number: Int) -> Color {
@@ -52,7 +68,7 @@ pub fn Palette.contrast(self, band_number: Int) -> Color {
 }
 
 // A contrast yarn, under the name that the words and the chart give it.
-pub data NamedYarn { name: Text, shade: Shade }
+pub data NamedYarn { name: Text, shade: YarnShade }
 
 // The contrast yarns that so many bands use, in the order that they're first knitted.
 pub fn Palette.knitted(self, bands: Size) -> List<NamedYarn> {
@@ -68,11 +84,11 @@ pub fn Palette.knitted(self, bands: Size) -> List<NamedYarn> {
   // No yarn has two names, and no name stands for two yarns.
   claim every at, yarn in result {
     every earlier in result[..at] {
-      earlier.shade.color != yarn.shade.color and earlier.name != yarn.name
+      not is_one_yarn(earlier.shade.color, yarn.shade.color) and earlier.name != yarn.name
     }
   }
 
-  var shades = List<Shade>()
+  var shades = List<YarnShade>()
   for shade in @contrasts.first_items(bands) {
     if not shades.any(earlier => earlier.color == shade.color) { shades.push(shade) }
   }
