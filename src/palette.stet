@@ -88,15 +88,35 @@ pub fn Palette.knitted(self, bands: Size) -> List<NamedYarn> {
     }
   }
 
-  var shades = List<YarnShade>()
-  for shade in @contrasts.first_items(bands) {
-    if not shades.any(earlier => earlier.color == shade.color) { shades.push(shade) }
+  reached = @contrasts.first_items(bands)
+  prove every band in 1..=bands {
+    reached[(band - 1) % @contrasts.size].color == @contrast(band)
   }
 
+  prove every at, shade in reached { shade.color == @contrast(at + 1) }
+  shades = first_of_each_color(reached)
   List.filled_by(shades.size, at => NamedYarn {
     name: if shades.size == 1 { "CC" } else { "CC{at + 1}" },
     shade: shades[at],
   })
+}
+
+fn first_of_each_color(shades: [YarnShade]) -> List<YarnShade> {
+  claim every shade in shades {
+    any first in result { first.color == shade.color }
+  }
+
+  claim every first in result { shades.has(first) }
+  claim every at, first in result {
+    every earlier in result[..at] { earlier.color != first.color }
+  }
+
+  var firsts = List<YarnShade>()
+  for shade in shades {
+    if not firsts.any(first => first.color == shade.color) { firsts.push(shade) }
+  }
+
+  firsts
 }
 
 pub fn name_of(color: Color, yarns: [NamedYarn]) -> Text {
