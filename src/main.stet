@@ -37,6 +37,33 @@ Options is cli.Cli {
 // Each holds the message for the user.
 type Failure = no_fit(Text) | bad_input(Text) | not_written(Text)
 
+// A run only changes files in these ways, so it can write or remove nothing but the drawings.
+claim never uses files except [
+  files.read,
+  io.make_folders,
+  io.Folder.open_to_edit,
+  io.Folder.lock,
+  io.Folder.remove,
+  file_changes.save_many,
+  file_changes.SaveBatch.stage,
+]
+
+claim before io.make_folders(path) { is_the_out_folder(path) }
+claim before io.Folder.open_to_edit(path) { is_the_out_folder(path) }
+claim before io.Folder.remove(folder, name) { is_a_drawing(folder, name) }
+claim before file_changes.SaveBatch.stage(_, folder, name) { is_a_drawing(folder, name) }
+
+spec fn is_the_out_folder(path: Path) -> Bool {
+  any cli.read<Options> returned options {
+    path.bytes == if options.out is some(out) { out.path().bytes } else { ".".bytes }
+  }
+}
+
+spec fn is_a_drawing(folder: io.Folder, name: Str) -> Bool {
+  name is "yoke.svg" | "chart.svg"
+    and any io.Folder.open_to_edit returned opened { identical(opened, folder) }
+}
+
 fn read_motifs(file: cli.File?) -> List<Motif> {
   named = file else return collection.built_in
   text = io.read_text(named.path()) catch e { fail Failure.bad_input("{e}") }
