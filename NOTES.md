@@ -11,6 +11,7 @@ None.
 5. I'm told that nothing fits only when nothing does, and any counts that I'm offered work.
 6. The picture, the chart and the written rounds all show the same yoke.
 7. The words alone tell me the yarn for every stitch, and it's the one that the picture and the chart show.
+8. A run never changes or removes any file of mine but the two drawings.
 
 ## Other rules that a user would notice
 - The depth is in rounds. The chest count is all the stitches at the base of the yoke, body and sleeves together.
@@ -29,4 +30,5 @@ None.
 - If the bands use one contrast yarn, it's `CC`. Several are `CC1`, `CC2` and so on, in the order that they're first knitted. The pattern begins with a line for each yarn that's knitted, and a contrast that no band reaches has no name. Rounds wrap at 80 characters.
 - The chart's key has one square for each contrast yarn, with its name, and takes more rows if it needs them. With several yarns, each band's label ends with its own, as in `, in CC2`.
 - The drawings replace any earlier `yoke.svg` and `chart.svg`, but never the collection or a symbolic link. They're replaced together: if either can't be written, both old ones stay, and runs in the same folder take turns. A crash or a disk error at the last moment can leave a drawing missing, but never two that disagree.
+- A run leaves nothing new but the drawings and the folders that `--out` needs. A crash or a failing disk can leave hidden temporary files beside the drawings, with names like `.yoke.svg.f9d0bac00b6e15e9.saving~`. They're safe to delete, and the next save there removes them.
 - The pattern goes to standard output, and all else to standard error.

@@ -2,6 +2,7 @@ import cli
 import file_changes
 import io
 import system
+import tasks
 import ./chart
 import ./collection
 import ./design
@@ -42,8 +43,9 @@ claim never uses files except [
   files.read,
   io.make_folders,
   io.Folder.open_to_edit,
-  io.Folder.lock,
   io.Folder.remove,
+  io.Folder.sync,
+  file_changes.with_uncommitted_file_in,
   file_changes.save_many,
   file_changes.SaveBatch.stage,
 ]
@@ -108,7 +110,7 @@ fn save_drawings(options: Options, yoke: Yoke, palette: Palette) {
   }
 
   folder: Path = if options.out is some(out) { out.path() } else { "." }
-  io.make_folders(folder)
+  if options.out is some(out) { io.make_folders(out.path()) }
   save_together(folder, [
     ("yoke.svg", picture.draw(yoke, palette)),
     ("chart.svg", chart.draw(yoke, palette)),
@@ -120,14 +122,32 @@ fn save_drawings(options: Options, yoke: Yoke, palette: Palette) {
 // until the new ones are all written, and are gone before any of those takes its name.
 fn save_together(path: Path, files: [(Str, Text)]) {
   folder = io.Folder.open_to_edit(path)
-  _lock = folder.lock()
-  file_changes.save_many(batch => {
+  in_turn(folder, () => file_changes.save_many(batch => {
     for (name, text) in files {
       batch.stage(folder, name, file_changes.SaveOptions { mode: 0o666 }, add => add(text))
     }
 
     for (name, _) in files { folder.remove(name) }
-  })
+  }))
+}
+
+// Waits until no other run is saving in the folder. Locking the folder would take the right to edit
+// all of it, so the turn is a draft that's never committed. With `overwrite: :nothing`, a name can
+// have only one of those at a time.
+fn in_turn(folder: io.Folder, save: fn() fails io.Error) {
+  exclusive = file_changes.SaveOptions { mode: 0o666, overwrite: :nothing }
+  var has_had_turn = false
+  while not has_had_turn {
+    file_changes.with_uncommitted_file_in(folder, ".yoke-turn", exclusive, _ => {
+      has_had_turn = true
+      save()
+    }) catch e {
+      if has_had_turn { fail e }
+      if e.reason is not :busy or tasks.sleep(10ms) is not :woke { fail folder.error("", e.reason) }
+    }
+  }
+
+  folder.sync()  // Otherwise a power cut could bring the draft back.
 }
 
 fn run(options: Options) {
