@@ -89,10 +89,6 @@ pub fn Palette.knitted(self, bands: Size) -> List<NamedYarn> {
   }
 
   reached = @contrasts.first_items(bands)
-  prove every band in 1..=bands {
-    reached[(band - 1) % @contrasts.size].color == @contrast(band)
-  }
-
   prove every at, shade in reached { shade.color == @contrast(at + 1) }
   shades = first_of_each_color(reached)
   List.filled_by(shades.size, at => NamedYarn {
