@@ -297,6 +297,7 @@ assert check((96, 48, 150, 2), yarns=[f"#0000{blue:02x}" for blue in range(11)])
 # A deep tube of one-row bands has the most yarns.
 MANY_YARNS = [f"#0000{blue:02x}" for blue in range(251)]
 assert check((24, 24, 500, 1), {"seeds": ["#."]}, MANY_YARNS) == "made"
+assert "knit in CC151" in ElementTree.parse("chart.svg").getroot().itertext()
 
 # The largest yoke that the command takes.
 assert check((2000, 100, 500, 5)) == "made"
