@@ -12,6 +12,8 @@ None.
 6. The picture, the chart and the written rounds all show the same yoke.
 7. The words alone tell me the yarn for every stitch, and it's the one that the picture and the chart show.
 8. A run never changes or removes any file of mine but the two drawings.
+9. The bands that I knit are the ones that I listed, in my order, with others only in the places that I left open, and none that I ruled out.
+10. I'm told that my bands don't fit only when they can't, and any counts that I'm offered work with them.
 
 ## Other rules that a user would notice
 - The depth is in rounds. The chest count is all the stitches at the base of the yoke, body and sleeves together.
@@ -20,10 +22,16 @@ None.
 - A motif's row that's all one color isn't an overlong run. It's knitted with one yarn, like the plain rounds, so nothing floats behind it. Only rows with both colors are measured.
 - The yoke is knitted from the chest up, with k2tog as the only decrease. It never increases, so a neck that's larger than the chest is refused.
 - Among the stacks that fit, the choice favors a close fit, narrow wedges, no odd stitches, two plain rounds between bands, tall and short motifs in turn, and no motif twice. It's a good stack, and not always the best one. The same input always gives the same stack.
+- `--band` lists the whole stack from the chest up: a name is one band of that motif, `.` is one band of the program's choosing, and `...` is any number of them, or none. No band uses a motif that's in `--without`. Every rule of when a stack fits holds for my bands too, so if I name a motif with an overlong run, nothing fits.
+- Open places are filled by the same tastes. They may reuse a motif that I named, and "no motif twice" counts my bands above as well as below. A variation favors the same motifs whatever I list or rule out.
+- Lists that mean the same, such as `... .` and `. ... ...`, give the same pattern. `--band ...` alone gives the same as no list.
+- A "Left out" line is given once for each motif with an overlong run that might have been used: never for one in `--without`, and only for those that I named if my list has no open place.
+- These are refused with exit 2, and only the first that applies is reported: a name that the collection doesn't have (`no motif named`, with the names that it has), a motif that's in `both` options, and a `--without` that leaves `no motifs left`.
 - A symmetrical motif's repeat is turned to start on the mirror line nearest to its edge, so that the bands line up to within half a stitch. Other motifs start as they were drawn.
 - A motif needs both colors, and a name that no other has.
 - The offers are up to three pairs of chest and neck counts, within 24 stitches in all, and the nearest depth. If none of those is within 12 stitches and rounds in all, the nearest change of both that is within 12 is added. If there's still no offer, all three are changed by whole tenths, up to three. The shortest longer run that would work is offered too. If that leaves nothing, I get the offers for the shortest longer run that has any. There may still be none.
 - "Nearby" goes no further than those offers. So a collection of only one or two large motifs may get no offer, or only a depth that's far from the one asked for.
+- With `--band` or `--without`, the refusal begins `No stack of your bands fits`, and the offers are the nearest that work with the same two options. It ends with `Your counts would fit with more bands: put --band ... around and between yours.` exactly when my own counts would fit that way.
 - The yarns are `cream (#f4ecdc)`, with `navy (#1f3a5f)` and `rust (#b0452b)`, unless others are given. The bands take the contrasts in turn, repeats included.
 - Two colors are one yarn if their red, green and blue are equal. It's given as I first typed it, except that a line break inside it becomes a space.
 - A contrast that's the same yarn as the main color is refused, even if it's a default, no stack fits or no band would reach it. No pattern is printed, and nothing is saved.
