@@ -1,4 +1,5 @@
 import ./design
+import ./plan { any_bands }
 import ./request { Request }
 import ./samples { drawn, small_yoke }
 
@@ -31,7 +32,7 @@ test "a round that differs from wedge to wedge is written out" {
 
 test "a motif's name can't break the drawing" {
   request = Request { chest: 24, neck: 24, depth: 3, max_run: 5 }
-  yoke = design.design(request, [drawn("<b> & co", "#.")], 1) else panic("no stack fits")
+  yoke = design.design(request, [drawn("<b> & co", "#.")], any_bands, 1) else panic("no stack fits")
   expect draw(yoke, Palette()).contains("&lt;b&gt; &amp; co: 12 repeats of 2 = 24 sts")
 }
 

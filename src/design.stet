@@ -3,12 +3,15 @@
 // time, and charges them for repeating themselves. Every draft can be finished, so none is a dead
 // end.
 import random
-import ./fitting { Course, can_finish, can_go_on, fits, fits_in, has_a_stack, is_made_from, usable }
+import ./fitting {
+  Course, can_finish, can_go_on, completes, fits, fits_in, has_a_stack, is_made_from, usable,
+}
 import ./motif { Motif, is_turn_of }
+import ./plan { Plan, Stage }
 import ./request { Request }
 import ./routes { Choice, Place, Routes, is_good_for_a_gap }
 import ./stack { Frame, Stack, Tier }
-import ./yoke { Yoke }
+import ./yoke { Yoke, bands_in }
 
 const drafts_kept = 60
 
@@ -37,13 +40,15 @@ data Offer { draft: Size, tier: Tier, choice: Choice, cost: F64 }
 
 data Finished { stack: Stack, cost: F64 }
 
-// Returns none if no stack fits. Each variation favors different motifs.
-pub fn design(request: Request, collection: [Motif], variation: Int) -> Yoke? {
-  claim (result is not none) == has_a_stack(request, collection)
+// Returns none if no stack both fits and follows the plan. Each variation favors different motifs.
+pub fn design(request: Request, collection: [Motif], plan: Plan, variation: Int) -> Yoke? {
+  claim (result is not none) == has_a_stack(request, collection, plan)
 
   // It gives up only if no yoke that keeps the rules can be made from the motifs that are allowed.
   claim every yoke: Yoke {
-    if yoke.request == request and is_made_from(yoke, usable(collection, request.max_run)) {
+    if yoke.request == request
+        and is_made_from(yoke, usable(collection, plan, request.max_run), plan.stages)
+        and completes(bands_in(yoke.sections), plan.stages, 0) {
       result is not none
     }
   }
@@ -59,22 +64,25 @@ pub fn design(request: Request, collection: [Motif], variation: Int) -> Yoke? {
     }
   }
 
-  allowed = collection.filter(motif => motif.is_allowed(request.max_run))
+  allowed = collection.filter(motif => plan.might_use(motif) and motif.is_allowed(request.max_run))
   motifs = allowed.map(motif => motif.centered())
-  proof fitting.only_sizes_matter(request, motifs, allowed)
-  proof fitting.only_sizes_matter(request, allowed, motifs)
+  proof fitting.replacements_fit(request, motifs, allowed, plan.stages)
+  proof fitting.replacements_fit(request, allowed, motifs, plan.stages)
   prove every yoke: Yoke {
-    if is_made_from(yoke, allowed) { fits(yoke.request, allowed) }
+    if is_made_from(yoke, allowed, plan.stages)
+        and completes(bands_in(yoke.sections), plan.stages, 0) {
+      fits(yoke.request, allowed, plan.stages)
+    }
   } by {
-    fitting.no_yoke_is_missed(yoke, allowed)
+    fitting.no_yoke_is_missed(yoke, allowed, plan.stages)
   }
 
-  best = try best_stack(request, motifs, variation)
+  best = try best_stack(request, motifs, plan.stages, variation)
   best.stack.lay_out(request, motifs)
 }
 
-fn best_stack(request: Request, motifs: [Motif], variation: Int) -> Finished? {
-  claim (result is not none) == fits(request, motifs)
+fn best_stack(request: Request, motifs: [Motif], stages: [Stage], variation: Int) -> Finished? {
+  claim (result is not none) == fits(request, motifs, stages)
 
   var rng = random.new(variation), best: Finished? = none
   dislikes = List.filled_by(motifs.size, _ => dislike_cost * rng.float())
@@ -82,16 +90,16 @@ fn best_stack(request: Request, motifs: [Motif], variation: Int) -> Finished? {
   // Narrow wedges are quick to search, and what they find rules out most of the wide ones.
   frames = stack.frames(request).reversed()
   for at, frame in frames {
-    invariant best is none or fits(request, motifs)
+    invariant best is none or fits(request, motifs, stages)
     invariant best is not none
-      or every tried in frames[..at] { not fits_in(tried, request, motifs) }
+      or every tried in frames[..at] { not fits_in(tried, request, motifs, stages) }
 
     prove stack.is_frame_of(frame, request)
     odd_rounds = request.depth - frame.rounds
     frame_cost = wedge_stitch_cost * F64(frame.bottom) + odd_round_cost * F64(odd_rounds)
     if not improves(best, frame_cost) { continue }
 
-    var routes = Routes(request, frame, motifs)
+    var routes = Routes(request, frame, motifs, stages)
     if routes.least_cost() is none { continue }
     var drafts: List<Draft> = [Draft { tiers: [], end: routes.start(), cost: frame_cost }]
     while not drafts.is_empty() {
@@ -125,7 +133,7 @@ fn finish(edit routes: Routes, frame: Frame, drafts: [Draft], edit best: Finishe
   proved require can_all_be_finished(drafts, routes.course())
   claim routes.course() == (old routes).course()
   claim best is not none or every draft in drafts {
-    not can_finish(routes.course(), draft.end.round, draft.end.stitches)
+    not can_finish(routes.course(), draft.end.stage, draft.end.round, draft.end.stitches)
   }
 
   claim best is not none or (old best) is none
@@ -135,10 +143,11 @@ fn finish(edit routes: Routes, frame: Frame, drafts: [Draft], edit best: Finishe
     spec had_best = best is not none
     for count, gap in gaps {
       invariant best is not none or not had_best
-      invariant best is not none or every tried in gaps[..count] { tried.end != routes.finish() }
+      invariant best is not none
+        or every tried in gaps[..count] { not routes.is_finished_by(tried) }
 
       cost = draft.cost + gap.cost
-      if gap.end == routes.finish() and improves(best, cost) {
+      if routes.is_finished_by(gap) and improves(best, cost) {
         best = Finished { stack: Stack { frame, tiers: draft.tiers }, cost }
       }
     }
@@ -155,14 +164,14 @@ fn offers_for(
   claim routes.course() == (old routes).course()
   claim every offer in result { is_good_for_a_gap(routes.course(), offer.choice.end) }
   claim result.size > 0 or every draft in drafts {
-    not can_go_on(routes.course(), draft.end.round, draft.end.stitches)
+    not can_go_on(routes.course(), draft.end.stage, draft.end.round, draft.end.stitches)
   }
 
   var offers = List<Offer>()
   for index, draft in drafts {
     gaps = routes.gaps(draft.end)
     for at, gap in gaps {
-      invariant offers.size > 0 or every tried in gaps[..at] { tried.end == routes.finish() }
+      invariant offers.size > 0 or every tried in gaps[..at] { routes.is_finished_by(tried) }
 
       for choice in routes.choices(gap.end) {
         tier = Tier { motif: choice.motif, round: gap.end.round, stitches: gap.end.stitches }

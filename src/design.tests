@@ -1,5 +1,6 @@
 import ./collection
 import ./model { Job }
+import ./plan { any_bands }
 import ./samples { drawn }
 
 const sweater = Request { chest: 288, neck: 96, depth: 56, max_run: 5 }
@@ -8,16 +9,27 @@ fn band_names(yoke: Yoke) -> List<Text> {
   yoke.sections.filter_map(section => if section is :band(band) { band.motif.name } else { none })
 }
 
-fn names_for(request: Request, motifs: [Motif], variation: Int) -> List<Text> {
-  band_names(design(request, motifs, variation) else panic("no stack fits"))
+fn names_for(
+  request: Request,
+  motifs: [Motif],
+  variation: Int,
+  plan: Plan = any_bands,
+) -> List<Text> {
+  band_names(design(request, motifs, plan, variation) else panic("no stack fits"))
 }
 
 // Checks the shape by README.md's words, without Yoke's own rules. Returns whether a stack fits.
-fn check_against_model(request: Request, motifs: [Motif], variation: Int = 1) -> Bool {
-  found = design(request, motifs, variation)
-  expect (found is not none) == model.fits(request, motifs)
+fn check_against_model(
+  request: Request,
+  motifs: [Motif],
+  variation: Int = 1,
+  plan: Plan = any_bands,
+) -> Bool {
+  found = design(request, motifs, plan, variation)
+  expect (found is not none) == model.fits(request, motifs, plan)
   yoke = found else return false
   expect yoke.wedges >= 4 and not band_names(yoke).is_empty()
+  expect model.follows(band_names(yoke), plan)
 
   var round = 0, plain_rounds = 0
   for section in yoke.sections {
@@ -86,12 +98,35 @@ test "the model agrees on many sweaters that fit, and many that don't" {
   expect 125 < fitting < 375
 }
 
+test "the model agrees on many small jobs with a list of bands" {
+  set_time_limit(120s)
+  var fitting = 0
+  for seed, job in model.jobs(3000) {
+    plan = model.random_plan(job.motifs(), seed)
+    if check_against_model(job.request(), job.motifs(), seed, plan) { fitting += 1 }
+  }
+
+  expect 400 < fitting < 2600
+}
+
+test "the model agrees on many sweaters with a list of bands" {
+  set_time_limit(120s)
+  var fitting = 0
+  for seed in 0..500 {
+    job = model.sweater(seed)
+    plan = model.random_plan(job.motifs, seed)
+    if check_against_model(job.request, job.motifs, seed, plan) { fitting += 1 }
+  }
+
+  expect 50 < fitting < 450
+}
+
 test "a motif whose run is too long only at its join is left out" {
   motifs = [drawn("spot", "..#.."), drawn("checks", "#. .#")]
   request = Request { chest: 120, neck: 80, depth: 20, max_run: 4 }
   expect names_for(request, motifs, 1).has("spot")
   expect not names_for(Request { ..request, max_run: 3 }, motifs, 1).has("spot")
-  expect design(Request { ..request, max_run: 3 }, motifs[..1], 1) is none
+  expect design(Request { ..request, max_run: 3 }, motifs[..1], any_bands, 1) is none
 }
 
 test "with motifs to spare, none is used twice, and variations differ" {
@@ -103,12 +138,12 @@ test "with motifs to spare, none is used twice, and variations differ" {
 
 test "a motif that was drawn off center is lined up" {
   request = Request { chest: 24, neck: 24, depth: 3, max_run: 5 }
-  yoke = design(request, [drawn("spot", "...#..")], 1) else panic("no stack fits")
+  yoke = design(request, [drawn("spot", "...#..")], any_bands, 1) else panic("no stack fits")
   :band(band) = yoke.sections[1] else panic("the second round is the band")
   expect band.motif == drawn("spot", "..#...")
 }
 
 test "wedges that divide both counts are preferred" {
-  yoke = design(sweater, collection.built_in, each(1..=3)) else panic("no stack fits")
+  yoke = design(sweater, collection.built_in, any_bands, each(1..=3)) else panic("no stack fits")
   expect sweater.chest % yoke.wedges == 0 and sweater.neck % yoke.wedges == 0
 }

@@ -11,6 +11,7 @@ import ./motif { Motif }
 import ./nearby
 import ./palette { Palette, YarnShade }
 import ./picture
+import ./plan { any_bands }
 import ./request { Request, Rounds, Stitches }
 import ./written
 import ./yoke { Yoke }
@@ -78,9 +79,9 @@ fn read_motifs(file: cli.File?) -> List<Motif> {
 }
 
 fn no_fit_message(request: Request, motifs: [Motif]) -> Text {
-  proved require not has_a_stack(request, motifs)
+  proved require not has_a_stack(request, motifs, any_bands)
 
-  offers = nearby.workable(request, motifs)
+  offers = nearby.workable(request, motifs, any_bands)
   advice = if not offers.is_empty() {
     "These work:{offers.map(offer => "\n  {as_options(offer)}").join("")}"
   } else if motifs.any(motif => motif.is_allowed(request.max_run)) {
@@ -166,7 +167,7 @@ fn run(options: Options) {
     }
   }
 
-  yoke = design.design(request, motifs, options.variation)
+  yoke = design.design(request, motifs, any_bands, options.variation)
     else fail Failure.no_fit(no_fit_message(request, motifs))
   save_drawings(options, yoke, palette) catch io.Error(e) { fail Failure.not_written("{e}") }
   io.write_stdout(written.pattern(yoke, palette)) catch e { fail Failure.not_written("{e}") }

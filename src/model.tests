@@ -2,11 +2,13 @@
 // possible yoke a round at a time, and uses nothing of the search's.
 import random
 import ./motif { Motif, Row, Yarn }
+import ./plan { Plan, Slot, any_bands }
 import ./request { Request }
 import ./samples { drawn }
 
-// A yoke so far: its rounds and stitches, and how many plain rounds it ends with.
-data Progress { rounds: Int, stitches: Int, plain: Int, has_band: Bool }
+// A yoke so far: its rounds and stitches, how many plain rounds it ends with, and how many entries
+// of the knitter's list it's done with.
+data Progress { rounds: Int, stitches: Int, plain: Int, has_band: Bool, done: Int = 0 }
 
 pub fn is_near_the_curve(request: Request, round: Int, stitches: Int) -> Bool {
   share = F64(round) / F64(request.depth)
@@ -14,24 +16,26 @@ pub fn is_near_the_curve(request: Request, round: Int, stitches: Int) -> Bool {
   0.9 * curve - 1e-9 <= F64(stitches) <= 1.25 * curve + 1e-9
 }
 
-// The motifs that have no overlong run when two repeats are knitted side by side.
-pub fn usable(collection: [Motif], max_run: Int) -> List<Motif> {
-  collection.filter(motif => motif.rows.all(row => {
-    runs = (row + row).chunks_by(yarn => yarn).map(run => run.size)
-    runs.size == 1 or runs.all(run => run <= max_run)
-  }))
+// The motifs that aren't ruled out, and have no overlong run in two repeats side by side.
+pub fn usable(collection: [Motif], plan: Plan, max_run: Int) -> List<Motif> {
+  collection.filter(
+    motif => not plan.without.has(motif.name) and motif.rows.all(row => {
+      runs = (row + row).chunks_by(yarn => yarn).map(run => run.size)
+      runs.size == 1 or runs.all(run => run <= max_run)
+    })
+  )
 }
 
-pub fn fits(request: Request, collection: [Motif]) -> Bool {
-  motifs = usable(collection, request.max_run)
+pub fn fits(request: Request, collection: [Motif], plan: Plan = any_bands) -> Bool {
+  motifs = usable(collection, plan, request.max_run)
   for wedges in 4..=request.neck / 2 {
-    if fits_in_wedges(request, motifs, wedges) { return true }
+    if fits_in_wedges(request, motifs, plan.slots, wedges) { return true }
   }
 
   false
 }
 
-fn fits_in_wedges(request: Request, motifs: [Motif], wedges: Int) -> Bool {
+fn fits_in_wedges(request: Request, motifs: [Motif], slots: [Slot], wedges: Int) -> Bool {
   odd = request.chest % wedges
   start = Progress { rounds: min(odd, 1), stitches: request.chest - odd, plain: 0, has_band: false }
   var pending: List<Progress> = [start], seen = Set<Progress>()
@@ -39,9 +43,12 @@ fn fits_in_wedges(request: Request, motifs: [Motif], wedges: Int) -> Bool {
     if now.rounds > request.depth or seen.has(now) { continue }
     seen.add(now)
 
+    slot = slots.get(now.done)
+    if slot is some(:any_number) { pending.push(Progress { ..now, done: now.done + 1 }) }
+
     spare = now.stitches - request.neck
     is_at_neck = 0 <= spare < wedges and now.rounds + min(spare, 1) == request.depth
-    if is_at_neck and now.has_band and now.plain > 0 { return true }
+    if is_at_neck and now.has_band and now.plain > 0 and slot is none { return true }
 
     for lost in 0..=min(now.stitches / 3, spare) by wedges {
       if now.plain == 4 { continue }
@@ -54,6 +61,7 @@ fn fits_in_wedges(request: Request, motifs: [Motif], wedges: Int) -> Bool {
     }
 
     for motif in motifs {
+      if slot is none or (slot is some(:named(name)) and name != motif.name) { continue }
       end = now.rounds + motif.rows.size
       var is_usable = now.plain > 0 and now.stitches % (wedges * motif.rows[0].size) == 0
       for round in now.rounds..end {
@@ -61,12 +69,46 @@ fn fits_in_wedges(request: Request, motifs: [Motif], wedges: Int) -> Bool {
       }
 
       if is_usable {
-        pending.push(Progress { ..now, rounds: end, plain: 0, has_band: true })
+        done = if slot is some(:any_number) { now.done } else { now.done + 1 }
+        pending.push(Progress { ..now, rounds: end, plain: 0, has_band: true, done })
       }
     }
   }
 
   false
+}
+
+// Whether bands with these names, from the chest up, are what the knitter asked for.
+pub fn follows(names: [Text], plan: Plan) -> Bool {
+  fills(names, plan.slots) and not names.any(name => plan.without.has(name))
+}
+
+fn fills(names: [Text], slots: [Slot]) -> Bool {
+  slot = slots.first() else return names.is_empty()
+  for count in 0..=names.size {
+    fills_the_slot = match slot {
+      :named(name) => count == 1 and names[0] == name
+      :any_one => count == 1
+      :any_number => true
+    }
+
+    if fills_the_slot and fills(names[count..], slots[1..]) { return true }
+  }
+
+  false
+}
+
+// A list of up to five entries, and sometimes a motif that's ruled out.
+pub fn random_plan(motifs: [Motif], seed: Int) -> Plan {
+  var rng = random.new(seed)
+  slots: List<Slot> = List.filled_by(1 + rng.below(5), _ => match rng.below(5) {
+    0 => Slot.any_one
+    1 | 2 => Slot.any_number
+    else => Slot.named(motifs[rng.below(motifs.size)].name)
+  })
+
+  unnamed = motifs.map(motif => motif.name).filter(name => not slots.has(:named(name)))
+  Plan(slots, unnamed.first_items(if rng.below(3) == 0 { 1 } else { 0 }))
 }
 
 // A small job for generated tests. Roughly half of them fit.

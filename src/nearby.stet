@@ -1,6 +1,7 @@
 // What to offer a knitter when no stack fits her counts.
-import ./fitting { fits, has_a_stack, has_sizes_of, usable }
+import ./fitting { fits, has_a_stack }
 import ./motif { Motif }
+import ./plan { Plan, Stage }
 import ./request { Request, Rounds, Stitches, max_rounds, max_stitches }
 import ./routes
 
@@ -17,9 +18,14 @@ spec fn is_close(other: Request, request: Request) -> Bool {
 }
 
 // If any close counts work, the knitter is offered some.
-spec fn is_close_if_possible(offers: [Request], request: Request, collection: [Motif]) -> Bool {
+spec fn is_close_if_possible(
+  offers: [Request],
+  request: Request,
+  collection: [Motif],
+  plan: Plan,
+) -> Bool {
   every other: Request {
-    if is_close(other, request) and has_a_stack(other, collection) {
+    if is_close(other, request) and has_a_stack(other, collection, plan) {
       any offer in offers { is_close(offer, request) }
     }
   }
@@ -27,58 +33,74 @@ spec fn is_close_if_possible(offers: [Request], request: Request, collection: [M
 
 // Returns requests that a stack does fit: the nearest stitch counts, then the nearest depth, and
 // then the shortest longer run. Each changes only that, unless no such change comes close.
-pub fn workable(request: Request, collection: [Motif]) -> List<Request> {
+pub fn workable(request: Request, collection: [Motif], plan: Plan) -> List<Request> {
   // None of them is refused in its turn, since `design` gives up only where there's no stack.
-  claim every offer in result { has_a_stack(offer, collection) }
-  claim is_close_if_possible(result, request, collection)
+  claim every offer in result { has_a_stack(offer, collection, plan) }
+  claim is_close_if_possible(result, request, collection, plan)
 
-  var offers = with_the_same_run(request, collection)
-  if longer_run(request, collection) is some(offer) { offers.push(offer) }
+  var offers = with_the_same_run(request, collection, plan)
+  if longer_run(request, collection, plan) is some(offer) { offers.push(offer) }
   if not offers.is_empty() { return offers }
 
   // The motifs that were left out may need other counts as well as a longer run.
-  for max_run in longer_runs(request, collection) {
-    offers = with_the_same_run(Request { ..request, max_run }, collection)
+  for max_run in longer_runs(request, collection, plan) {
+    offers = with_the_same_run(Request { ..request, max_run }, collection, plan)
     if not offers.is_empty() { break }
   }
 
   offers
 }
 
-fn with_the_same_run(request: Request, collection: [Motif]) -> List<Request> {
-  claim every offer in result { has_a_stack(offer, collection) }
-  claim is_close_if_possible(result, request, collection)
+fn with_the_same_run(request: Request, collection: [Motif], plan: Plan) -> List<Request> {
+  claim every offer in result { has_a_stack(offer, collection, plan) }
+  claim is_close_if_possible(result, request, collection, plan)
 
-  motifs = allowed_sizes(collection, request.max_run)
-  var offers = other_counts(request, motifs)
-  if other_depth(request, motifs) is some(offer) { offers.push(offer) }
+  motifs = allowed_sizes(collection, plan, request.max_run)
+  var offers = other_counts(request, motifs, plan.stages)
+  if other_depth(request, motifs, plan.stages) is some(offer) { offers.push(offer) }
   has_a_close_one = offers.any(offer => distance_between(offer, request) <= close)
-  if not has_a_close_one and closest(request, motifs) is some(offer) { offers.push(offer) }
-  if offers.is_empty() and resized(request, motifs) is some(offer) { offers.push(offer) }
+  if not has_a_close_one and closest(request, motifs, plan.stages) is some(offer) {
+    offers.push(offer)
+  }
+
+  if offers.is_empty() and resized(request, motifs, plan.stages) is some(offer) {
+    offers.push(offer)
+  }
+
   offers
 }
 
-// Whether a motif fits depends only on its size, so one of each size will do.
-fn allowed_sizes(collection: [Motif], max_run: Stitches) -> List<Motif> {
+// Unless a motif is named, whether it fits depends only on its size, so one of each size will do.
+fn allowed_sizes(collection: [Motif], plan: Plan, max_run: Stitches) -> List<Motif> {
   claim every request: Request {
-    if request.max_run == max_run { fits(request, result) == has_a_stack(request, collection) }
+    if request.max_run == max_run {
+      fits(request, result, plan.stages) == has_a_stack(request, collection, plan)
+    }
   }
 
-  var motifs = collection.filter(motif => motif.is_allowed(max_run))
+  var motifs = collection.filter(motif => plan.might_use(motif) and motif.is_allowed(max_run))
   spec allowed = motifs
-  motifs.sort_by(motif => (motif.width(), motif.height()))
-  motifs.dedup_by(motif => (motif.width(), motif.height()))
+  motifs.sort_by(motif => kind(motif, plan))
+  motifs.dedup_by(motif => kind(motif, plan))
   prove every motif in motifs { allowed.has(motif) }
-  prove every request: Request { fits(request, motifs) == fits(request, allowed) } by {
-    fitting.only_sizes_matter(request, allowed, motifs)
-    fitting.only_sizes_matter(request, motifs, allowed)
+  prove every request: Request {
+    fits(request, motifs, plan.stages) == fits(request, allowed, plan.stages)
+  } by {
+    fitting.replacements_fit(request, allowed, motifs, plan.stages)
+    fitting.replacements_fit(request, motifs, allowed, plan.stages)
   }
 
   motifs
 }
 
-fn other_counts(request: Request, motifs: [Motif]) -> List<Request> {
-  claim every offer in result { offer.max_run == request.max_run and fits(offer, motifs) }
+fn kind(motif: Motif, plan: Plan) -> (Int, Int, Text) {
+  (motif.width(), motif.height(), if plan.names(motif) { motif.name } else { "" })
+}
+
+fn other_counts(request: Request, motifs: [Motif], stages: [Stage]) -> List<Request> {
+  claim every offer in result {
+    offer.max_run == request.max_run and fits(offer, motifs, stages)
+  }
 
   var offers = List<Request>()
   for (chest_change, neck_change) in count_changes() {
@@ -94,7 +116,7 @@ fn other_counts(request: Request, motifs: [Motif]) -> List<Request> {
     if goes_past_an_offer { continue }
 
     candidate = Request { ..request, chest, neck }
-    if routes.any_stack_fits(candidate, motifs) { offers.push(candidate) }
+    if routes.any_stack_fits(candidate, motifs, stages) { offers.push(candidate) }
     if offers.size == most_count_offers { break }
   }
 
@@ -117,14 +139,16 @@ fn is_between(count: Int, one: Int, other: Int) -> Bool {
   min(one, other) <= count <= max(one, other)
 }
 
-fn other_depth(request: Request, motifs: [Motif]) -> Request? {
-  claim if result is some(offer) { offer.max_run == request.max_run and fits(offer, motifs) }
+fn other_depth(request: Request, motifs: [Motif], stages: [Stage]) -> Request? {
+  claim if result is some(offer) {
+    offer.max_run == request.max_run and fits(offer, motifs, stages)
+  }
 
   for distance in 1..max_rounds {
     for change in [distance, -distance] {
       depth = Rounds.of(request.depth + change) else continue
       candidate = Request { ..request, depth }
-      if routes.any_stack_fits(candidate, motifs) { return candidate }
+      if routes.any_stack_fits(candidate, motifs, stages) { return candidate }
     }
   }
 
@@ -132,15 +156,17 @@ fn other_depth(request: Request, motifs: [Motif]) -> Request? {
 }
 
 // Some yokes are only a few stitches and a few rounds from fitting, but need both.
-fn closest(request: Request, motifs: [Motif]) -> Request? {
+fn closest(request: Request, motifs: [Motif], stages: [Stage]) -> Request? {
   claim match result {
-    some(offer) => is_close(offer, request) and fits(offer, motifs)
-    none => every other: Request { not (is_close(other, request) and fits(other, motifs)) }
+    some(offer) => is_close(offer, request) and fits(offer, motifs, stages)
+    none => every other: Request {
+      not (is_close(other, request) and fits(other, motifs, stages))
+    }
   }
 
   candidates = close_to(request).sorted_by(other => distance_between(other, request))
   for candidate in candidates {
-    if routes.any_stack_fits(candidate, motifs) { return candidate }
+    if routes.any_stack_fits(candidate, motifs, stages) { return candidate }
   }
 
   none
@@ -173,8 +199,10 @@ fn distance_between(one: Request, other: Request) -> Int {
 }
 
 // The last resort changes the chest, the neck and the depth together, by up to three tenths each.
-fn resized(request: Request, motifs: [Motif]) -> Request? {
-  claim if result is some(offer) { offer.max_run == request.max_run and fits(offer, motifs) }
+fn resized(request: Request, motifs: [Motif], stages: [Stage]) -> Request? {
+  claim if result is some(offer) {
+    offer.max_run == request.max_run and fits(offer, motifs, stages)
+  }
 
   var candidates = List<(Int, Request)>()
   for chest_tenths in -3..=3 {
@@ -194,24 +222,29 @@ fn resized(request: Request, motifs: [Motif]) -> Request? {
   candidates.sort_by(((distance, _)) => distance)
   candidates
     .map(((_, candidate)) => candidate)
-    .first_where(candidate => routes.any_stack_fits(candidate, motifs))
+    .first_where(candidate => routes.any_stack_fits(candidate, motifs, stages))
 }
 
-fn longer_run(request: Request, collection: [Motif]) -> Request? {
-  claim if result is some(offer) { has_a_stack(offer, collection) }
+fn longer_run(request: Request, collection: [Motif], plan: Plan) -> Request? {
+  claim if result is some(offer) { has_a_stack(offer, collection, plan) }
 
-  for max_run in longer_runs(request, collection) {
+  for max_run in longer_runs(request, collection, plan) {
     candidate = Request { ..request, max_run }
-    if routes.any_stack_fits(candidate, allowed_sizes(collection, max_run)) { return candidate }
+    if routes.any_stack_fits(candidate, allowed_sizes(collection, plan, max_run), plan.stages) {
+      return candidate
+    }
   }
 
   none
 }
 
 // The runs at which more motifs are allowed, from the shortest.
-fn longer_runs(request: Request, collection: [Motif]) -> List<Int> {
-  var runs =
-    collection.map(motif => motif.longest_run()).filter(run => run > request.max_run).sorted()
+fn longer_runs(request: Request, collection: [Motif], plan: Plan) -> List<Int> {
+  var runs = collection
+    .filter(motif => plan.might_use(motif))
+    .map(motif => motif.longest_run())
+    .filter(run => run > request.max_run)
+    .sorted()
   runs.dedup()
   runs
 }

@@ -1,42 +1,43 @@
 import random
 import ./design
 import ./model { Job }
+import ./plan { any_bands }
 import ./samples { drawn }
 
 test "counts that a wide motif just misses" {
   motifs = [drawn("wide", "#.#.#.#.#.#. .#.#.#.#.#.#"), drawn("long runs", "#...")]
   request = Request { chest: 46, neck: 40, depth: 6, max_run: 2 }
-  expect design.design(request, motifs, 1) is none
-  expect workable(request, motifs)
+  expect design.design(request, motifs, any_bands, 1) is none
+  expect workable(request, motifs, any_bands)
     == [Request { ..request, chest: 48 }, Request { ..request, max_run: 3 }]
 }
 
 test "a yoke that's too steep is offered more rounds" {
   motifs = [drawn("checks", "#. .#")]
   request = Request { chest: 200, neck: 40, depth: 4, max_run: 5 }
-  [offer] = workable(request, motifs) else panic("expected one offer")
+  [offer] = workable(request, motifs, any_bands) else panic("expected one offer")
   expect offer.depth > 4 and offer == Request { ..request, depth: offer.depth }
   expect not model.fits(Request { ..request, depth: offer.depth - 1 }, motifs)
 }
 
 test "offers stay inside the ranges that the command takes" {
   motifs = [drawn("checks", "#. .#")]
-  expect workable(Request { chest: 1, neck: 1, depth: 1, max_run: 1 }, motifs).is_empty()
-  expect workable(Request { chest: 2000, neck: 2000, depth: 1, max_run: 1 }, motifs)
+  expect workable(Request { chest: 1, neck: 1, depth: 1, max_run: 1 }, motifs, any_bands).is_empty()
+  expect workable(Request { chest: 2000, neck: 2000, depth: 1, max_run: 1 }, motifs, any_bands)
     == [Request { chest: 2000, neck: 2000, depth: 4, max_run: 1 }]
 }
 
 test "if no small change is enough, a larger one is offered" {
   motifs = [drawn("wide", "#.".repeat(25))]
   request = Request { chest: 160, neck: 160, depth: 5, max_run: 5 }
-  expect workable(request, motifs) == [Request { ..request, chest: 208 }]
+  expect workable(request, motifs, any_bands) == [Request { ..request, chest: 208 }]
 }
 
 test "a yoke that needs a few stitches and a few rounds changed is offered both" {
   motifs = [drawn("large", "{"#.".repeat(11)} ".repeat(15))]
   request = Request { chest: 297, neck: 114, depth: 64, max_run: 5 }
   expect model.fits(Request { chest: 295, neck: 118, depth: 61, max_run: 5 }, motifs)
-  expect workable(request, motifs).size == 1
+  expect workable(request, motifs, any_bands).size == 1
   check_offers(request, motifs)
 }
 
@@ -44,16 +45,16 @@ fn distance(one: Request, other: Request) -> Int {
   (one.chest - other.chest).abs() + (one.neck - other.neck).abs()
 }
 
-fn works(request: Request, motifs: [Motif]) -> Bool {
-  routes.any_stack_fits(request, model.usable(motifs, request.max_run))
+fn works(request: Request, motifs: [Motif], plan: Plan) -> Bool {
+  routes.any_stack_fits(request, model.usable(motifs, plan, request.max_run), plan.stages)
 }
 
 // Checks the offers for a request that nothing fits against NOTES.md.
-fn check_offers(request: Request, motifs: [Motif]) {
-  offers = workable(request, motifs)
+fn check_offers(request: Request, motifs: [Motif], plan: Plan = any_bands) {
+  offers = workable(request, motifs, plan)
   expect Set.of(offers).size == offers.size
   for offer in offers {
-    expect model.fits(offer, motifs) and design.design(offer, motifs, 1) is not none
+    expect model.fits(offer, motifs, plan) and design.design(offer, motifs, plan, 1) is not none
   }
 
   counts = offers.filter(
@@ -61,43 +62,48 @@ fn check_offers(request: Request, motifs: [Motif]) {
       and distance(request, offer) <= 24
   )
   expect counts.size <= 3 and counts.map(offer => distance(request, offer)).is_sorted()
-  check_none_nearer(request, motifs, counts.first().map(offer => distance(request, offer)) else 25)
+  check_none_nearer(
+    request,
+    motifs,
+    plan,
+    counts.first().map(offer => distance(request, offer)) else 25,
+  )
 
   depth = List
     .filled_by(500, at => Request { ..request, depth: at + 1 })
     .sorted_by(other => ((other.depth - request.depth).abs(), -other.depth))
-    .first_where(other => works(other, motifs))
+    .first_where(other => works(other, motifs, plan))
   run = List
     .filled_by(24, at => Request { ..request, max_run: request.max_run + at + 1 })
-    .first_where(other => works(other, motifs))
+    .first_where(other => works(other, motifs, plan))
   var expected = counts
   if depth is some(offer) { expected.push(offer) }
   if expected.all(offer => change(request, offer) > 12)
-      and nearest_close(request, motifs) is some(offer) {
+      and nearest_close(request, motifs, plan) is some(offer) {
     expected.push(offer)
   }
 
-  if expected.is_empty() and nearest_resized(request, motifs) is some(offer) {
+  if expected.is_empty() and nearest_resized(request, motifs, plan) is some(offer) {
     expected.push(offer)
   }
 
   if run is some(offer) { expected.push(offer) }
   if expected.is_empty() {
-    check_with_a_longer_run(request, motifs, offers)
+    check_with_a_longer_run(request, motifs, plan, offers)
   } else {
     expect offers == expected
   }
 }
 
 // The offers have to be those that she'd get by asking again, with the next run that allows more.
-fn check_with_a_longer_run(request: Request, motifs: [Motif], offers: [Request]) {
-  allowed = model.usable(motifs, request.max_run).size
+fn check_with_a_longer_run(request: Request, motifs: [Motif], plan: Plan, offers: [Request]) {
+  allowed = model.usable(motifs, plan, request.max_run).size
   longer = List
     .filled_by(24, at => Request { ..request, max_run: request.max_run + at + 1 })
-    .first_where(other => model.usable(motifs, other.max_run).size > allowed)
+    .first_where(other => model.usable(motifs, plan, other.max_run).size > allowed)
   if longer is some(again) {
-    expect offers == workable(again, motifs)
-    check_offers(again, motifs)
+    expect offers == workable(again, motifs, plan)
+    check_offers(again, motifs, plan)
   } else {
     expect offers.is_empty()
   }
@@ -107,8 +113,8 @@ fn change(one: Request, other: Request) -> Int {
   distance(one, other) + (one.depth - other.depth).abs()
 }
 
-fn nearest_close(request: Request, motifs: [Motif]) -> Request? {
-  usable = model.usable(motifs, request.max_run)
+fn nearest_close(request: Request, motifs: [Motif], plan: Plan) -> Request? {
+  usable = model.usable(motifs, plan, request.max_run)
   var found = List<Request>()
   for choice in 0..25 * 25 * 25 {
     chest = request.chest + choice / 625 - 12
@@ -116,13 +122,15 @@ fn nearest_close(request: Request, motifs: [Motif]) -> Request? {
     depth = request.depth + choice % 25 - 12
     if not (1 <= neck <= chest and depth >= 1) { continue }
     other = Request { ..request, chest, neck, depth }
-    if change(request, other) <= 12 and routes.any_stack_fits(other, usable) { found.push(other) }
+    if change(request, other) <= 12 and routes.any_stack_fits(other, usable, plan.stages) {
+      found.push(other)
+    }
   }
 
   found.min_by(other => change(request, other))
 }
 
-fn nearest_resized(request: Request, motifs: [Motif]) -> Request? {
+fn nearest_resized(request: Request, motifs: [Motif], plan: Plan) -> Request? {
   var found = List<(Int, Request)>()
   for choice in 0..7 * 7 * 7 {
     tenths = [choice / 49 - 3, choice / 7 % 7 - 3, choice % 7 - 3]
@@ -136,18 +144,20 @@ fn nearest_resized(request: Request, motifs: [Motif]) -> Request? {
       depth: request.depth + request.depth * tenths[2] / 10,
     }
 
-    if works(other, motifs) { found.push((tenths.sum(tenth => tenth.abs()), other)) }
+    if works(other, motifs, plan) { found.push((tenths.sum(tenth => tenth.abs()), other)) }
   }
 
   found.min_by(((tenths, _)) => tenths).map(((_, other)) => other)
 }
 
-fn check_none_nearer(request: Request, motifs: [Motif], limit: Int) {
-  usable = model.usable(motifs, request.max_run)
+fn check_none_nearer(request: Request, motifs: [Motif], plan: Plan, limit: Int) {
+  usable = model.usable(motifs, plan, request.max_run)
   for chest in max(request.chest - limit, 1)..request.chest + limit {
     for neck in 1..=chest {
       other = Request { ..request, chest, neck }
-      if distance(request, other) < limit { expect not routes.any_stack_fits(other, usable) }
+      if distance(request, other) < limit {
+        expect not routes.any_stack_fits(other, usable, plan.stages)
+      }
     }
   }
 }
@@ -177,6 +187,27 @@ test "the same holds for sweaters" {
   expect refused > 25
 }
 
+test "every offer works with my bands, and is the nearest that does" {
+  set_time_limit(120s)
+  var refused = 0
+  for seed, job in model.jobs(120) {
+    request = Request { ..job.request(), max_run: 4 + seed % 6 }
+    plan = model.random_plan(job.motifs(), seed)
+    if model.fits(request, job.motifs(), plan) { continue }
+    refused += 1
+    check_offers(request, job.motifs(), plan)
+  }
+
+  expect refused > 50
+}
+
+test "a motif that I named isn't mistaken for another of its size" {
+  motifs = ["a", "b", "c", "d"].map(name => drawn(name, "#."))
+  request = Request { chest: 24, neck: 24, depth: 4, max_run: 1 }
+  expect workable(request, motifs, Plan([:named("c"), :named("b")], []))
+    == [Request { ..request, depth: 5 }]
+}
+
 test "a knitter who's close to a yoke that fits gets an offer, however short her run" {
   set_time_limit(120s)
   var rng = random.new(1), refused = 0
@@ -193,7 +224,7 @@ test "a knitter who's close to a yoke that fits gets an offer, however short her
 
     if model.fits(asked, motifs) { continue }
     refused += 1
-    offers = workable(asked, motifs)
+    offers = workable(asked, motifs, any_bands)
     expect offers.size > 0 and offers.all(offer => model.fits(offer, motifs))
   }
 

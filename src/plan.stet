@@ -53,6 +53,9 @@ pub fn Plan.new(slots: [Slot], without: [Text]) -> Plan {
   Plan { slots, without, stages }
 }
 
+// The plan of a knitter who leaves it all to the program.
+pub const any_bands: Plan = Plan([:any_number], [])
+
 pub fn Plan.names(self, motif: Motif) -> Bool { @slots.has(:named(motif.name)) }
 
 // Whether the motif has a place in the plan, whatever its size and its runs.

@@ -1,6 +1,7 @@
 import ./collection
 import ./design
 import ./model { Job }
+import ./plan { any_bands }
 import ./request { Request }
 import ./samples { small_yoke }
 
@@ -82,13 +83,13 @@ fn knit(request: Request, text: Str) {
 fn overlong_run(request: Request, letter: Str) -> Text { letter.repeat(request.max_run + 1) }
 
 test "following the words knits a small yoke" (job: Job) {
-  yoke = design.design(job.request(), job.motifs(), 1) else return
+  yoke = design.design(job.request(), job.motifs(), any_bands, 1) else return
   knit(job.request(), pattern(yoke, Palette()))
 }
 
 test "following the words knits a sweater" {
   (chest, neck, depth) = each((288, 96, 56), (293, 97, 51), (160, 72, 30))
   request = Request { chest, neck, depth, max_run: each(2, 3, 5) }
-  yoke = design.design(request, collection.built_in, 1) else panic("no stack fits")
+  yoke = design.design(request, collection.built_in, any_bands, 1) else panic("no stack fits")
   knit(request, pattern(yoke, Palette()))
 }

@@ -61,6 +61,11 @@ pub type Yoke {
 
 pub fn Yoke.band_count(self) -> Size { @sections.count(section => section is :band(_)) }
 
+// Each band's motif, from the chest up.
+pub spec fn bands_in(sections: [Section]) -> [Motif] {
+  sections.filter_map(section => if section is :band(band) { band.motif } else { none })
+}
+
 pub spec fn is_knittable(section: Section, wedges: Stitches, max_run: Int) -> Bool {
   match section {
     :plain(plain) => is_gentle(plain.before, plain.after)

@@ -1,36 +1,54 @@
 part of fitting
 
-proof fn gap_takes_any_motif(course: Course, other: Course, round: Int, stitches: Int) {
-  require course.request == other.request, course.frame == other.frame
-  require has_sizes_of(other.motifs, course.motifs)
+proof fn gap_takes_any_motif(course: Course, other: Course, stage: Int, round: Int, stitches: Int) {
+  require course.request == other.request,
+    course.frame == other.frame,
+    course.stages == other.stages
+  require can_replace_all(other.motifs, course.motifs, course.stages)
   decreases course.frame.rounds - round
-  claim if gap_leads_on(course, round, stitches) { gap_leads_on(other, round, stitches) }
+  claim if gap_leads_on(course, stage, round, stitches) {
+    gap_leads_on(other, stage, round, stitches)
+  }
 
   prove every plain in 1..5 {
     every left in course.frame.top..stitches + 1 {
       if tapers_to(course, round, stitches, plain, left)
-          and band_leads_on(course, round + plain, left) {
-        tapers_to(other, round, stitches, plain, left) and band_leads_on(other, round + plain, left)
+          and band_leads_on(course, stage, round + plain, left) {
+        tapers_to(other, round, stitches, plain, left)
+          and band_leads_on(other, stage, round + plain, left)
       }
     }
   } by {
-    band_takes_any_motif(course, other, round + plain, left)
+    band_takes_any_motif(course, other, stage, round + plain, left)
   }
 }
 
-proof fn band_takes_any_motif(course: Course, other: Course, round: Int, stitches: Int) {
-  require course.request == other.request, course.frame == other.frame
-  require has_sizes_of(other.motifs, course.motifs)
+proof fn band_takes_any_motif(
+  course: Course,
+  other: Course,
+  stage: Int,
+  round: Int,
+  stitches: Int,
+) {
+  require course.request == other.request,
+    course.frame == other.frame,
+    course.stages == other.stages
+  require can_replace_all(other.motifs, course.motifs, course.stages)
   decreases course.frame.rounds - round
-  claim if band_leads_on(course, round, stitches) { band_leads_on(other, round, stitches) }
+  claim if band_leads_on(course, stage, round, stitches) {
+    band_leads_on(other, stage, round, stitches)
+  }
 
   prove every motif in course.motifs {
-    if has_room(course, round, stitches, motif)
-        and gap_leads_on(course, round + motif.rows.size, stitches) {
-      band_leads_on(other, round, stitches)
+    every next in stage..stage + 2 {
+      if has_room(course, round, stitches, motif)
+          and can_move(course.stages, stage, motif, next)
+          and gap_leads_on(course, next, round + motif.rows.size, stitches) {
+        band_leads_on(other, stage, round, stitches)
+      }
     }
   } by {
-    gap_takes_any_motif(course, other, round + motif.rows.size, stitches)
+    gap_takes_any_motif(course, other, next, round + motif.rows.size, stitches)
   }
 }
 
@@ -71,11 +89,12 @@ proof fn follow(
   course: Course,
   at: Int,
   plain: Int,
+  stage: Int,
   round: Int,
   stitches: Int,
   left: Int,
 ) {
-  require course.request == yoke.request, is_made_from(yoke, course.motifs)
+  require course.request == yoke.request, is_made_from(yoke, course.motifs, course.stages)
   require course.frame.wedges == yoke.wedges, has_measures_of(course.frame, yoke.request)
   require 1 <= plain <= at <= yoke.sections.size, round >= 0, stitches >= 0
   require every below in at - plain..at { is_spacer(yoke.sections[below], yoke.wedges) }
@@ -83,31 +102,35 @@ proof fn follow(
   require yoke.sections[at - 1].after() == left * yoke.wedges
   require shrunk(stitches, plain) <= left <= stitches
   require round > 0 or has_a_band_from(yoke, at)
+  require completes(bands_in(yoke.sections[at..]), course.stages, stage)
   decreases yoke.sections.size - at
-  claim gap_leads_on(course, round, stitches)
+  claim gap_leads_on(course, stage, round, stitches)
   claim course.frame.top <= left and round + plain <= course.frame.rounds
 
   (sections, wedges, frame) = (yoke.sections, yoke.wedges, course.frame)
   if at < sections.size and sections[at] is :band(band) {
     end = round + plain + band.motif.rows.size
     spacer_shrinks(yoke, at + 1, left, 0, left)
-    follow(yoke, course, at + 2, 1, end, left, sections[at + 1].after() / wedges)
+    stays =
+      course.stages[stage].is_open and completes(bands_in(sections[at + 2..]), course.stages, stage)
+    next = if stays { stage } else { stage + 1 }
+    follow(yoke, course, at + 2, 1, next, end, left, sections[at + 1].after() / wedges)
     band_has_room(yoke, course, at, round + plain, left)
     prove tapers_to(course, round, stitches, plain, left)
-    prove band_leads_on(course, round + plain, left)
+    prove band_leads_on(course, stage, round + plain, left)
   } else if at < sections.size and is_spacer(sections[at], wedges) {
     spacer_shrinks(yoke, at, stitches, plain, left)
-    follow(yoke, course, at + 1, plain + 1, round, stitches, sections[at].after() / wedges)
+    follow(yoke, course, at + 1, plain + 1, stage, round, stitches, sections[at].after() / wedges)
   } else {
     frame_ends(yoke, at, left)
 
     // The yoke's last plain rounds are a way to finish.
-    prove can_finish(course, round, stitches)
+    prove can_finish(course, stage, round, stitches)
   }
 }
 
 proof fn band_has_room(yoke: Yoke, course: Course, at: Int, round: Int, stitches: Int) {
-  require course.request == yoke.request, is_made_from(yoke, course.motifs)
+  require course.request == yoke.request, is_made_from(yoke, course.motifs, course.stages)
   require course.frame.wedges == yoke.wedges
   require 0 <= at < yoke.sections.size, yoke.sections[at] is :band(_)
   require yoke.sections[at].before() == stitches * yoke.wedges
@@ -115,7 +138,9 @@ proof fn band_has_room(yoke: Yoke, course: Course, at: Int, round: Int, stitches
   require round + yoke.sections[at].height() < course.frame.rounds
   claim not is_too_tight(course.request, course.frame.rounds_below + round, stitches * yoke.wedges)
   claim any motif in course.motifs {
-    has_room(course, round, stitches, motif) and motif.rows.size == yoke.sections[at].height()
+    has_room(course, round, stitches, motif)
+      and yoke.sections[at] is :band(band)
+      and can_replace(motif, band.motif, course.stages)
   }
 
   if yoke.sections[at] is :band(band) {
