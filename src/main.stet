@@ -11,7 +11,7 @@ import ./motif { Motif }
 import ./nearby
 import ./palette { Palette, YarnShade }
 import ./picture
-import ./plan { any_bands }
+import ./plan { Plan }
 import ./request { Request, Rounds, Stitches }
 import ./written
 import ./yoke { Yoke }
@@ -23,6 +23,8 @@ data Options {
   neck: Stitches,             // stitches at the neck
   depth: Rounds,              // rounds from the chest to the neck
   max_run: Stitches,          // the longest run allowed in one color
+  band: List<Text>,           // the next band up: a name, . for any one, or ... for any number
+  without: List<Text>,        // a motif that no band may use
   variation: Int = 1,         // another number favors other motifs
   main: YarnShade?,           // the main color, as in CSS (#f4ecdc by default)
   contrast: List<YarnShade>,  // a contrast color; give several, and the bands take turns
@@ -31,6 +33,8 @@ data Options {
 
 Options is cli.Cli {
   motifs as "MOTIFS",
+  band as "--band NAME",
+  without as "--without NAME",
   main as "--main COLOR",
   contrast as "--contrast COLOR",
   out as "-o --out FOLDER"
@@ -78,13 +82,24 @@ fn read_motifs(file: cli.File?) -> List<Motif> {
   motifs
 }
 
-fn no_fit_message(request: Request, motifs: [Motif]) -> Text {
-  proved require not has_a_stack(request, motifs, any_bands)
+fn read_plan(options: Options, motifs: [Motif]) -> Plan {
+  Plan.parse(options.band, options.without, motifs) catch mistake {
+    fail Failure.bad_input(match mistake {
+      :unknown(name) =>
+        "no motif named {name}; the collection has {motifs.map(motif => motif.name).join(", ")}"
+      :in_both(name) => "{name} is in both --band and --without"
+      :no_motifs_left => "no motifs left: every one is in --without"
+    })
+  }
+}
 
-  offers = nearby.workable(request, motifs, any_bands)
+fn no_fit_message(options: Options, request: Request, motifs: [Motif], plan: Plan) -> Text {
+  proved require not has_a_stack(request, motifs, plan)
+
+  offers = nearby.workable(request, motifs, plan)
   advice = if not offers.is_empty() {
     "These work:{offers.map(offer => "\n  {as_options(offer)}").join("")}"
-  } else if motifs.any(motif => motif.is_allowed(request.max_run)) {
+  } else if motifs.any(motif => plan.might_use(motif) and motif.is_allowed(request.max_run)) {
     """
       Nor do any counts within {nearby.close} stitches and rounds of those, in all.
       Narrower or shorter motifs fit more easily.
@@ -93,7 +108,13 @@ fn no_fit_message(request: Request, motifs: [Motif]) -> Text {
     "Every motif was left out."
   }
 
-  "No stack of bands fits {as_options(request)}.\n{advice}"
+  bands = if options.band.is_empty() and options.without.is_empty() {
+    "bands"
+  } else {
+    "your bands"
+  }
+
+  "No stack of {bands} fits {as_options(request)}.\n{advice}"
 }
 
 fn as_options(request: Request) -> Text {
@@ -161,14 +182,15 @@ fn run(options: Options) {
   }
 
   motifs = read_motifs(options.motifs)
+  plan = read_plan(options, motifs)
   for motif in motifs {
-    if not motif.is_allowed(max_run) {
+    if plan.might_use(motif) and not motif.is_allowed(max_run) {
       io.print_error("Left out {motif.name}: it has a run of {motif.longest_run()} in one color.")
     }
   }
 
-  yoke = design.design(request, motifs, any_bands, options.variation)
-    else fail Failure.no_fit(no_fit_message(request, motifs))
+  yoke = design.design(request, motifs, plan, options.variation)
+    else fail Failure.no_fit(no_fit_message(options, request, motifs, plan))
   save_drawings(options, yoke, palette) catch io.Error(e) { fail Failure.not_written("{e}") }
   io.write_stdout(written.pattern(yoke, palette)) catch e { fail Failure.not_written("{e}") }
 }
