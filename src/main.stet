@@ -114,7 +114,12 @@ fn no_fit_message(options: Options, request: Request, motifs: [Motif], plan: Pla
     "your bands"
   }
 
-  "No stack of {bands} fits {as_options(request)}.\n{advice}"
+  var message = "No stack of {bands} fits {as_options(request)}.\n{advice}"
+  if not options.band.is_empty() and nearby.works(request, motifs, plan.with_more_bands()) {
+    message += "\nYour counts would fit with more bands: put --band ... around and between yours."
+  }
+
+  message
 }
 
 fn as_options(request: Request) -> Text {

@@ -467,6 +467,28 @@ test "bands that are too tall are offered more rounds" with scenarios {
   })
 }
 
+test "I'm told when my counts would fit with more bands, and only then" with scenarios {
+  set_time_limit(120s)
+  with_tool(() => {
+    hint = "\nYour counts would fit with more bands: put --band ... around and between yours.\n"
+    tube = "--chest 24 --neck 24 --depth 14 --max-run 3"
+    runs: List<(Text, Bool)> = [
+      ("{sweater} --band pines --band hearts", true),
+      ("three.txt {tube} --band .", true),
+      ("three.txt {tube} --band teeth --band teeth --band teeth --band teeth", false),
+      ("mine.txt {tube} --band spot", false),
+      ("tall.txt --chest 24 --neck 24 --depth 17 --max-run 3 --band tall", true),
+      ("tall.txt --chest 24 --neck 24 --depth 17 --max-run 3 --band tall --without seeds", false),
+    ]
+    write_file("tall.txt", "seeds\n#.\n\ntall\n{"#.\n".repeat(8)}")
+    for (arguments, would_fit) in runs {
+      outcome = run_command(arguments)
+      expect outcome.exit_code == 1 and outcome.stdout == ""
+      expect outcome.stderr.ends_with(hint) == would_fit
+    }
+  })
+}
+
 test "--without alone can leave no stack of my bands" with scenarios {
   with_tool(() => {
     asked = "--chest 24 --neck 24 --depth 3 --max-run 3"

@@ -230,12 +230,16 @@ fn longer_run(request: Request, collection: [Motif], plan: Plan) -> Request? {
 
   for max_run in longer_runs(request, collection, plan) {
     candidate = Request { ..request, max_run }
-    if routes.any_stack_fits(candidate, allowed_sizes(collection, plan, max_run), plan.stages) {
-      return candidate
-    }
+    if works(candidate, collection, plan) { return candidate }
   }
 
   none
+}
+
+pub fn works(request: Request, collection: [Motif], plan: Plan) -> Bool {
+  claim result == has_a_stack(request, collection, plan)
+
+  routes.any_stack_fits(request, allowed_sizes(collection, plan, request.max_run), plan.stages)
 }
 
 // The runs at which more motifs are allowed, from the shortest.

@@ -45,7 +45,7 @@ fn distance(one: Request, other: Request) -> Int {
   (one.chest - other.chest).abs() + (one.neck - other.neck).abs()
 }
 
-fn works(request: Request, motifs: [Motif], plan: Plan) -> Bool {
+fn search_finds(request: Request, motifs: [Motif], plan: Plan) -> Bool {
   routes.any_stack_fits(request, model.usable(motifs, plan, request.max_run), plan.stages)
 }
 
@@ -72,10 +72,10 @@ fn check_offers(request: Request, motifs: [Motif], plan: Plan = any_bands) {
   depth = List
     .filled_by(500, at => Request { ..request, depth: at + 1 })
     .sorted_by(other => ((other.depth - request.depth).abs(), -other.depth))
-    .first_where(other => works(other, motifs, plan))
+    .first_where(other => search_finds(other, motifs, plan))
   run = List
     .filled_by(24, at => Request { ..request, max_run: request.max_run + at + 1 })
-    .first_where(other => works(other, motifs, plan))
+    .first_where(other => search_finds(other, motifs, plan))
   var expected = counts
   if depth is some(offer) { expected.push(offer) }
   if expected.all(offer => change(request, offer) > 12)
@@ -144,7 +144,7 @@ fn nearest_resized(request: Request, motifs: [Motif], plan: Plan) -> Request? {
       depth: request.depth + request.depth * tenths[2] / 10,
     }
 
-    if works(other, motifs, plan) { found.push((tenths.sum(tenth => tenth.abs()), other)) }
+    if search_finds(other, motifs, plan) { found.push((tenths.sum(tenth => tenth.abs()), other)) }
   }
 
   found.min_by(((tenths, _)) => tenths).map(((_, other)) => other)

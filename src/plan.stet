@@ -63,6 +63,13 @@ pub fn Plan.might_use(self, motif: Motif) -> Bool {
   not @without.has(motif.name) and (@names(motif) or @slots.any(slot => slot is not :named(_)))
 }
 
+// The same list, with `...` before, between and after its entries.
+pub fn Plan.with_more_bands(self) -> Plan {
+  var slots: List<Slot> = [:any_number]
+  for slot in @slots { slots += [slot, :any_number] }
+  Plan(slots, @without)
+}
+
 pub type Mistake = unknown(Text) | in_both(Text) | no_motifs_left
 
 // Takes the words of each --band and each --without. With no --band, any bands will do.

@@ -22,6 +22,11 @@ test "lists that mean the same have the same stages" {
   expect parsed("... . ... . a ... .").stages == parsed(". . ... a . ...").stages
 }
 
+test "more bands can go around and between mine" {
+  expect parsed("a . b", without: "c").with_more_bands()
+    == parsed("... a ... . ... b ...", without: "c")
+}
+
 fn usable(bands: Str, without: Str = "") -> Text {
   plan = parsed(bands, without)
   motifs().filter(motif => plan.might_use(motif)).map(motif => motif.name).join(" ")
