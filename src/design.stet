@@ -15,7 +15,7 @@ import ./yoke { Yoke, bands_in }
 
 const drafts_kept = 60
 
-// Each earlier band of the same motif adds this, and one right below adds more.
+// Each other band of the same motif adds this, and one right below adds more.
 const reuse_cost = 4.0
 const twin_cost = 8.0
 
@@ -77,15 +77,28 @@ pub fn design(request: Request, collection: [Motif], plan: Plan, variation: Int)
     fitting.no_yoke_is_missed(yoke, allowed, plan.stages)
   }
 
-  best = try best_stack(request, motifs, plan.stages, variation)
+  dislikes = dislikes_for(request, collection, plan, variation)
+  best = try best_stack(request, motifs, plan.stages, dislikes)
   best.stack.lay_out(request, motifs)
 }
 
-fn best_stack(request: Request, motifs: [Motif], stages: [Stage], variation: Int) -> Finished? {
+// Returns one for each motif that can be used. They're drawn for all that have no overlong run, so
+// that ruling one out doesn't change what a variation thinks of the others.
+fn dislikes_for(request: Request, collection: [Motif], plan: Plan, variation: Int) -> List<F64> {
+  var rng = random.new(variation), dislikes = List<F64>()
+  for motif in collection {
+    if not motif.is_allowed(request.max_run) { continue }
+    dislike = dislike_cost * rng.float()
+    if plan.might_use(motif) { dislikes.push(dislike) }
+  }
+
+  dislikes
+}
+
+fn best_stack(request: Request, motifs: [Motif], stages: [Stage], dislikes: [F64]) -> Finished? {
   claim (result is not none) == fits(request, motifs, stages)
 
-  var rng = random.new(variation), best: Finished? = none
-  dislikes = List.filled_by(motifs.size, _ => dislike_cost * rng.float())
+  var best: Finished? = none
 
   // Narrow wedges are quick to search, and what they find rules out most of the wide ones.
   frames = stack.frames(request).reversed()
@@ -107,7 +120,7 @@ fn best_stack(request: Request, motifs: [Motif], stages: [Stage], variation: Int
       invariant best is not none or drafts.size > 0
 
       finish(edit routes, frame, drafts, edit best)
-      var offers = offers_for(edit routes, drafts, motifs, dislikes)
+      var offers = offers_for(edit routes, drafts, motifs, stages, dislikes)
       prove best is not none or offers.size > 0 by {
         prove is_good_for_a_gap(routes.course(), drafts[0].end)
       }
@@ -158,6 +171,7 @@ fn offers_for(
   edit routes: Routes,
   drafts: [Draft],
   motifs: [Motif],
+  stages: [Stage],
   dislikes: [F64],
 ) -> List<Offer> {
   proved require can_all_be_finished(drafts, routes.course())
@@ -175,7 +189,7 @@ fn offers_for(
 
       for choice in routes.choices(gap.end) {
         tier = Tier { motif: choice.motif, round: gap.end.round, stitches: gap.end.stitches }
-        taste = dislikes[choice.motif] + monotony(draft.tiers, choice.motif, motifs)
+        taste = distaste(draft, choice, motifs, stages, dislikes)
         offers.push(Offer {
           draft: index,
           tier,
@@ -189,10 +203,28 @@ fn offers_for(
   offers
 }
 
-// What it costs to put a motif on top of these tiers.
-fn monotony(tiers: [Tier], motif: Size, motifs: [Motif]) -> F64 {
-  below = tiers.last() else return 0.0
-  var cost = reuse_cost * F64(tiers.count(tier => tier.motif == motif))
+// What it costs to put this band on top of the draft. A band that the knitter named is in every
+// stack, so it only pays for its neighbor, or drafts that put it off would look cheaper. One of the
+// program's choosing pays at once for the named ones above that it repeats.
+fn distaste(
+  draft: Draft,
+  choice: Choice,
+  motifs: [Motif],
+  stages: [Stage],
+  dislikes: [F64],
+) -> F64 {
+  motif = choice.motif
+  is_named = choice.end.stage > draft.end.stage and stages[draft.end.stage].goal is :named(_)
+  if is_named { return monotony(draft.tiers, motif, 0, motifs) }
+
+  below = draft.tiers.count(tier => tier.motif == motif)
+  above = stages[choice.end.stage..].count(stage => stage.names(motifs[motif]))
+  dislikes[motif] + monotony(draft.tiers, motif, below + above, motifs)
+}
+
+fn monotony(tiers: [Tier], motif: Size, repeats: Int, motifs: [Motif]) -> F64 {
+  var cost = reuse_cost * F64(repeats)
+  below = tiers.last() else return cost
   if below.motif == motif { cost += twin_cost }
   if is_tall(motifs[below.motif]) == is_tall(motifs[motif]) { cost += sameness_cost }
   cost

@@ -136,6 +136,48 @@ test "with motifs to spare, none is used twice, and variations differ" {
   expect stacks[0] == names_for(sweater, collection.built_in, 1)
 }
 
+fn plan_of(bands: Str, without: [Text] = []) -> Plan {
+  Plan.parse(bands.words().map(word => "{word}"), without, collection.built_in)
+}
+
+test "open places repeat none of my bands, above or below, even a variation's favorites" {
+  set_time_limit(120s)
+  variation = each(1..=8)
+  favorites = names_for(sweater, collection.built_in, variation).filter(name => not name.has(' '))
+  (first, last) = (favorites[0], favorites[favorites.size - 1])
+  bands = each(
+    "... {first} .",
+    "{last} ...",
+    ". . ... {first} ...",
+    "pines ... hearts ... snowflakes ...",
+  )
+  plan = plan_of(bands)
+  names = names_for(sweater, collection.built_in, variation, plan)
+  for slot in plan.slots {
+    if slot is :named(mine) { expect names.count(name => name == mine) == 1 }
+  }
+}
+
+test "an open place reuses a motif of mine if it has to" {
+  request = Request { chest: 24, neck: 24, depth: 5, max_run: 1 }
+  expect names_for(request, collection.built_in, 1, plan_of(". seeds")) == ["seeds", "seeds"]
+}
+
+test "variations fill my open places differently" {
+  plan = plan_of("pines ... hearts ... snowflakes ...")
+  stacks = [1, 2, 3].map(variation => names_for(sweater, collection.built_in, variation, plan))
+  expect Set.of(stacks).size == 3
+}
+
+test "ruling out one motif doesn't change which others a variation favors" {
+  motifs = ["a", "b", "c", "d"].map(name => drawn(name, "#."))
+  (request, variation) = (Request { chest: 24, neck: 24, depth: 3, max_run: 1 }, each(1..=8))
+  favorite = names_for(request, motifs, variation)
+  for other in motifs.filter(motif => not favorite.has(motif.name)) {
+    expect names_for(request, motifs, variation, Plan([:any_number], [other.name])) == favorite
+  }
+}
+
 test "a motif that was drawn off center is lined up" {
   request = Request { chest: 24, neck: 24, depth: 3, max_run: 5 }
   yoke = design(request, [drawn("spot", "...#..")], any_bands, 1) else panic("no stack fits")

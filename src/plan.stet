@@ -19,13 +19,9 @@ pub type Goal = named(Text) | any_band | neck
 // any bands on the way if the stage is open.
 pub data Stage { is_open: Bool, goal: Goal }
 
-pub fn Stage.is_ended_by(self, motif: Motif) -> Bool {
-  match @goal {
-    :named(name) => name == motif.name
-    :any_band => true
-    :neck => false
-  }
-}
+pub fn Stage.names(self, motif: Motif) -> Bool { @goal is :named(name) and name == motif.name }
+
+pub fn Stage.is_ended_by(self, motif: Motif) -> Bool { @goal is :any_band or @names(motif) }
 
 // The slots are as she listed them, from the chest up, and the stages say the same for the search.
 pub type Plan {
