@@ -45,12 +45,8 @@ pub spec fn can_move(stages: [Stage], stage: Int, motif: Motif, next: Int) -> Bo
       or (next == stage + 1 and stages[stage].is_ended_by(motif)))
 }
 
-pub spec fn is_last(stages: [Stage], stage: Int) -> Bool {
-  0 <= stage < stages.size and stages[stage].goal is :neck
-}
-
 pub spec fn can_finish(course: Course, stage: Int, round: Int, stitches: Int) -> Bool {
-  is_last(course.stages, stage)
+  stage == course.stages.size - 1
     and ends_after(course, round, stitches, course.frame.rounds - round)
     and 1 <= course.frame.rounds - round <= 4
 }
@@ -151,7 +147,7 @@ pub spec fn is_made_from(yoke: Yoke, motifs: [Motif], stages: [Stage]) -> Bool {
 pub spec fn completes(bands: [Motif], stages: [Stage], stage: Int) -> Bool {
   decreases bands.size
 
-  if bands.size == 0 { return is_last(stages, stage) }
+  if bands.size == 0 { return stage == stages.size - 1 }
   (can_move(stages, stage, bands[0], stage) and completes(bands[1..], stages, stage))
     or (can_move(stages, stage, bands[0], stage + 1) and completes(bands[1..], stages, stage + 1))
 }

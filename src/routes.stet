@@ -1,5 +1,6 @@
 // The ways up through one frame, from any stage, round and stitch count to the neck. Plain rounds
 // and bands take turns, and the route starts and ends with plain rounds.
+import ./bounds
 import ./fitting {
   Course, band_leads_on, can_finish, can_go_on, can_move, gap_leads_on, has_room, tapers_to,
 }
@@ -129,7 +130,7 @@ pub fn Routes.gaps(edit self, from: Place) -> List<Gap> {
     fewest = max(shaping.fewest_after_round(fewest), @frame.top)
     if round == @frame.rounds {
       has_a_band = from.round != 0 or from.stitches != @frame.bottom
-      if has_a_band and fewest == @frame.top and @stages[from.stage].goal is :neck {
+      if has_a_band and fewest == @frame.top and from.stage == @stages.size - 1 {
         gaps.push(Gap { end: Place { ..from, round, stitches: fewest }, cost, rest: 0.0 })
       }
 
@@ -262,7 +263,7 @@ fn Memo.cost(self) -> F64? {
 pub fn any_stack_fits(request: Request, motifs: [Motif], stages: [Stage]) -> Bool {
   claim result == fitting.fits(request, motifs, stages)
 
-  frames = stack.frames(request)
+  frames = bounds.likely_frames(request, motifs, stages)
   for at, frame in frames {
     invariant every tried in frames[..at] { not fitting.fits_in(tried, request, motifs, stages) }
 

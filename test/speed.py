@@ -1,0 +1,50 @@
+#!/usr/bin/env python3
+"""With up to 460 stitches, 85 rounds and twelve --bands, the answer comes within ten seconds.
+
+Most of these jobs were the slowest that a random search found, for this design or an earlier one.
+The time is the program's own processor time, since other scripts run beside this one.
+"""
+import os
+import re
+import subprocess
+
+JOBS = [
+    (0, (460, 140, 85, 7), "... pines ... hearts ... snowflakes ... birds ... stars ... ."),
+    (0, (460, 140, 85, 7), ". . . . . . . . . . . ."),
+    (1, (460, 140, 85, 1), "... pines ... hearts ... key ... birds ... stars ... ."),
+    (1, (460, 460, 85, 1), "stars roses snowflakes birds buds pines " * 2),
+    (1, (460, 16, 75, 3), "... hearts ... feathers ... key ... tulips ... stars ... diamonds"),
+    (1, (460, 79, 65, 5), "... peaks ... chain ... zigzag ... zigzag ... pines ... stars"),
+    (1, (460, 66, 85, 4), "pines . . ... key snowflakes ... . . . ladder roses"),
+    (1, (460, 286, 18, 5), ". snowflakes . . . . ... . . . . ."),
+    (1, (455, 78, 27, 2), "waves buds lozenges lozenges key . pines . . ... . ."),
+    (1, (453, 69, 49, 2), "tulips tulips diamonds . tulips snowflakes . pines tulips ... . ."),
+]
+
+# With only a few large motifs for the open places, many counts nearly fit.
+SMALL = "seeds checks ladder pickets crosses zigzag chain teeth buds waves hearts peaks birds"
+
+
+def seconds_used():
+    return os.times().children_user + os.times().children_system
+
+
+def run(counts, bands, without):
+    options = [*counts.split(), *(f"--band={band}" for band in bands.split())]
+    options += [f"--without={name}" for name in without.split() if name not in bands.split()]
+    before = seconds_used()
+    outcome = subprocess.run([os.environ["PROGRAM"], *options], capture_output=True, text=True)
+    assert seconds_used() - before < 10, options
+    return outcome
+
+
+def check(counts, bands, without):
+    outcome = run("--chest {} --neck {} --depth {} --max-run {}".format(*counts), bands, without)
+    for offer in re.findall(r"^  --chest.*", outcome.stderr, re.MULTILINE):
+        assert run(offer, bands, without).returncode == 0, (offer, bands, without)
+    return outcome.returncode
+
+
+for exit_code, counts, bands in JOBS:
+    assert check(counts, bands, "") == exit_code, (counts, bands)
+assert check((460, 14, 17, 6), "... . . lozenges . ... . ... . .", SMALL) == 1
