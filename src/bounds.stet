@@ -2,11 +2,15 @@
 // bands, a search can climb almost to the neck before it fails. So this works down from the neck,
 // and keeps just the first and last round that might lead there, for each stage and stitch count.
 // It never rules out a stack that fits, and seldom lets through a frame that has none.
+part proofs/bounds
+
+import ./fitting { Course, band_leads_on, can_finish, fits_in, gap_leads_on, has_room, tapers_to }
 import ./motif { Motif }
-import ./plan { Stage }
+import ./plan { Stage, can_move }
 import ./request { Request, Stitches, max_rounds }
-import ./shoulder
-import ./stack { Frame }
+import ./shaping { shrunk }
+import ./shoulder { is_too_loose, is_too_tight }
+import ./stack { Frame, is_frame_of }
 
 // The rounds from `first` to `last`, including both.
 data Span { first: Int, last: Int }
@@ -15,27 +19,48 @@ const no_rounds = Span { first: max_rounds, last: -1 }
 
 fn Span.is_empty(self) -> Bool { @first > @last }
 
-fn Span.has(self, round: Int) -> Bool { @first <= round <= @last }
-
 fn Span.joined(self, other: Span) -> Span {
   Span { first: min(@first, other.first), last: max(@last, other.last) }
 }
 
 // The frames that are worth a search.
 pub fn likely_frames(request: Request, motifs: [Motif], stages: [Stage]) -> List<Frame> {
+  claim every frame in result { is_frame_of(frame, request) }
+  claim every frame: Frame {
+    if is_frame_of(frame, request) and fits_in(frame, request, motifs, stages) { result.has(frame) }
+  }
+
+  prove every frame: Frame {
+    if is_frame_of(frame, request) and fits_in(frame, request, motifs, stages) {
+      stages.size <= request.depth and every stage in 0..stages.size - 1 {
+        any motif in motifs { stages[stage].is_ended_by(motif) }
+      }
+    }
+  } by {
+    every_stage_is_passed(Course { request, frame, motifs, stages })
+  }
+
   if stages.size > request.depth { return [] }
   for stage in 0..stages.size - 1 {
     if not motifs.any(motif => stages[stage].is_ended_by(motif)) { return [] }
   }
 
   curve = near_the_curve(request)
-  stack.frames(request).filter(frame => Survey { frame, motifs, stages, curve }.might_fit())
+  stack.frames(request)
+    .filter(frame => Survey { request, frame, motifs, stages, curve }.might_fit())
 }
 
 // For each stitch count up to the chest's, the rounds of the yoke on which a band can have it.
 fn near_the_curve(request: Request) -> List<Span> {
+  claim covers_the_curve(result, request)
+
   var spans = List.filled(request.chest + 1, no_rounds), first = 0, last = request.depth - 1
   for stitches in reverse 0..spans.size {
+    invariant is_tight_before(request, stitches, first)
+    invariant every done in stitches..spans.size {
+      is_tight_before(request, done, spans[done].first)
+    }
+
     while first < request.depth and stitches < shoulder.fewest_stitches(request, first) {
       first += 1
     }
@@ -44,6 +69,10 @@ fn near_the_curve(request: Request) -> List<Span> {
   }
 
   for stitches in 0..spans.size {
+    invariant is_loose_after(request, stitches, last)
+    invariant every count, span in spans { is_tight_before(request, count, span.first) }
+    invariant every done in 0..stitches { is_loose_after(request, done, spans[done].last) }
+
     while last >= 0 and stitches > shoulder.most_stitches(request, last) { last -= 1 }
     spans[stitches].last = last
   }
@@ -51,29 +80,54 @@ fn near_the_curve(request: Request) -> List<Span> {
   spans
 }
 
-data Survey { frame: Frame, motifs: [Motif], stages: [Stage], curve: [Span] }
+type Survey { request: Request, frame: Frame, motifs: [Motif], stages: [Stage], curve: [Span] }
+  claim is_frame_of(@frame, @request) and covers_the_curve(@curve, @request)
 
 fn Survey.might_fit(self) -> Bool {
+  claim if fits_in(@frame, @request, @motifs, @stages) { result }
+
+  prove if fits_in(@frame, @request, @motifs, @stages) {
+    every stage in 0..@stages.size { is_passable(@course(), stage, stage) }
+  } by {
+    every_stage_is_passed(@course())
+  }
+
   var gaps = List.filled(@frame.bottom + 1, no_rounds)
   for stage in reverse 0..@stages.size {
+    invariant gaps.size == @frame.bottom + 1 and covers(gaps, @course(), stage)
+
     gaps = @gap_starts(stage, gaps)
     if gaps.all(span => span.is_empty()) { return false }
   }
 
-  gaps[@frame.bottom].has(0)
+  gaps[@frame.bottom].first <= 0 <= gaps[@frame.bottom].last
 }
 
 // For each count of a wedge's stitches, where a gap might start at this stage. `above` is the same
 // for the next stage.
 fn Survey.gap_starts(self, stage: Int, above: [Span]) -> List<Span> {
+  proved require 0 <= stage < @stages.size
+  proved require above.size == @frame.bottom + 1 and covers(above, @course(), stage + 1)
+  claim result.size == above.size and covers(result, @course(), stage)
+
   var gaps = List.filled(@frame.bottom + 1, no_rounds)
   if stage == @stages.size - 1 {
     add_gaps(edit gaps, @frame.top, Span { first: @frame.rounds, last: @frame.rounds })
   }
 
   for stitches in @frame.top..@frame.bottom + 1 {
+    invariant gaps.size == above.size and covers_below(gaps, @course(), stage, stitches)
+
     var bands = @band_starts(@stages[stage], stitches, above[stitches])
     if @stages[stage].is_open { bands = @with_extra_bands(stitches, bands, gaps[stitches]) }
+    prove every round in 0..@frame.rounds {
+      if is_roomy(@course(), round, stitches) and band_leads_on(@course(), stage, round, stitches) {
+        is_in(bands, round)
+      }
+    } by {
+      band_is_covered(@course(), stage, above, gaps, bands, round, stitches)
+    }
+
     add_gaps(edit gaps, stitches, bands)
   }
 
@@ -83,6 +137,9 @@ fn Survey.gap_starts(self, stage: Int, above: [Span]) -> List<Span> {
 // An open stage can have extra bands of the same stitches, below any of these bands or gaps. If it
 // can have one then it might have many, so they could start on any earlier round.
 fn Survey.with_extra_bands(self, stitches: Int, bands: Span, gaps: Span) -> Span {
+  claim result.first <= bands.first and bands.last <= result.last
+  claim has_extra_bands(result, @course(), stitches, gaps)
+
   ends = gaps.joined(Span { first: bands.first - 4, last: bands.last - 1 })
   if ends.first > @near(stitches).last + 1 { return bands }
   bands.joined(@band_starts(any_band, stitches, Span { ..ends, first: 0 }))
@@ -90,6 +147,14 @@ fn Survey.with_extra_bands(self, stitches: Int, bands: Span, gaps: Span) -> Span
 
 // The rounds of the frame on which a band can have this many stitches in a wedge.
 fn Survey.near(self, stitches: Int) -> Span {
+  claim every motif in @motifs {
+    every round in 0..@frame.rounds {
+      if can_start(@course(), round, stitches, motif) {
+        result.first <= round and round + motif.rows.size <= result.last + 1
+      }
+    }
+  }
+
   span = @curve[stitches * @frame.wedges]
   Span { first: span.first - @frame.rounds_below, last: span.last - @frame.rounds_below }
 }
@@ -98,6 +163,9 @@ const any_band = Stage { is_open: false, goal: :any_band }
 
 // Where a band that ends this stage might start, if the gap above it has to start in `ends`.
 fn Survey.band_starts(self, stage: Stage, stitches: Stitches, ends: Span) -> Span {
+  claim has_last_bands(result, @course(), stage, stitches, ends)
+  claim result.last < max(ends.last, 0)
+
   near = @near(stitches)
   last_end = min(ends.last, near.last + 1)
   if last_end < max(ends.first, near.first) { return no_rounds }
@@ -119,9 +187,37 @@ fn Survey.band_starts(self, stage: Stage, stitches: Stitches, ends: Span) -> Spa
 
 // Adds the gaps that can leave `left` stitches on one of the rounds in `ends`.
 fn add_gaps(edit gaps: List<Span>, left: Int, ends: Span) {
+  proved require left >= 0
+  claim gaps.size == (old gaps).size
+  claim every at, span in old gaps { gaps[at].first <= span.first and span.last <= gaps[at].last }
+  claim every stitches in left..gaps.size {
+    every plain in 1..5 {
+      if shrunk(stitches, plain) <= left and not ends.is_empty() {
+        gaps[stitches].first <= ends.first - plain and ends.last - plain <= gaps[stitches].last
+      }
+    }
+  }
+
   if ends.is_empty() { return }
   var from = left, most = left
   for plain in 1..5 {
+    invariant left <= from <= most + 1
+    invariant every count: Int {
+      if count > most { shrunk(count, plain - 1) > left }
+    }
+
+    invariant every count in from..gaps.size {
+      every fewer in 1..plain { shrunk(count, fewer) > left }
+    }
+
+    invariant every count in left..min(from, gaps.size) {
+      every rounds in 1..5 {
+        if shrunk(count, rounds) <= left {
+          gaps[count].first <= ends.first - rounds and ends.last - rounds <= gaps[count].last
+        }
+      }
+    }
+
     // The counts up to `most` can get down to `left` in this many rounds, or more.
     most += most / 2
     starts = Span { first: ends.first - 4, last: ends.last - plain }

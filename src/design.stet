@@ -3,14 +3,12 @@
 // time, and charges them for repeating themselves. Every draft can be finished, so none is a dead
 // end.
 import random
-import ./fitting {
-  Course, can_finish, can_go_on, completes, fits, fits_in, has_a_stack, is_made_from, usable,
-}
-import ./motif { Motif, is_turn_of }
-import ./plan { Plan, Stage }
+import ./fitting { Course, can_finish, can_go_on, fits, fits_in, has_a_stack, is_made_from, usable }
+import ./motif { Motif, floats_past, is_turn_of }
+import ./plan { Plan, Stage, completes, reaches }
 import ./request { Request }
-import ./routes { Choice, Place, Routes, is_good_for_a_gap }
-import ./stack { Frame, Stack, Tier }
+import ./routes { Choice, Place, Routes, is_a_move, is_good_for_a_gap }
+import ./stack { Frame, Stack, Tier, motifs_of }
 import ./yoke { Yoke, bands_in }
 
 const drafts_kept = 60
@@ -53,7 +51,17 @@ pub fn design(request: Request, collection: [Motif], plan: Plan, variation: Int)
     }
   }
 
+  // The same, in the knitter's own terms: her bands are refused only if they can't fit.
+  claim every yoke: Yoke {
+    if yoke.request == request
+        and plan.is_followed_by(bands_in(yoke.sections))
+        and every band in bands_in(yoke.sections) { is_one_of(band, collection, request.max_run) } {
+      result is not none
+    }
+  }
+
   claim if result is some(yoke) { yoke.request == request }
+  claim if result is some(yoke) { plan.is_followed_by(bands_in(yoke.sections)) }
 
   // Every band is one of the knitter's own motifs, stitch for stitch.
   claim if result is some(yoke) {
@@ -77,9 +85,30 @@ pub fn design(request: Request, collection: [Motif], plan: Plan, variation: Int)
     fitting.no_yoke_is_missed(yoke, allowed, plan.stages)
   }
 
+  prove every yoke: Yoke {
+    if plan.is_followed_by(bands_in(yoke.sections))
+        and every band in bands_in(yoke.sections) { is_one_of(band, collection, request.max_run) } {
+      is_made_from(yoke, allowed, plan.stages)
+        and completes(bands_in(yoke.sections), plan.stages, 0)
+    }
+  } by {
+    plan.admits(bands_in(yoke.sections))
+  }
+
   dislikes = dislikes_for(request, collection, plan, variation)
   best = try best_stack(request, motifs, plan.stages, dislikes)
+  proof plan.admits_only(motifs_of(best.stack.tiers, motifs))
   best.stack.lay_out(request, motifs)
+}
+
+// Whether a band has the name and size of a motif with no overlong run, however it's turned.
+spec fn is_one_of(band: Motif, collection: [Motif], max_run: Int) -> Bool {
+  any motif in collection {
+    motif.name == band.name
+      and motif.width() == band.width()
+      and motif.height() == band.height()
+      and every row in motif.rows { not floats_past(row, max_run) }
+  }
 }
 
 // Returns one for each motif that can be used. They're drawn for all that have no overlong run, so
@@ -97,12 +126,14 @@ fn dislikes_for(request: Request, collection: [Motif], plan: Plan, variation: In
 
 fn best_stack(request: Request, motifs: [Motif], stages: [Stage], dislikes: [F64]) -> Finished? {
   claim (result is not none) == fits(request, motifs, stages)
+  claim is_complete(result, motifs, stages)
 
   var best: Finished? = none
 
   // Narrow wedges are quick to search, and what they find rules out most of the wide ones.
   frames = stack.frames(request).reversed()
   for at, frame in frames {
+    invariant is_complete(best, motifs, stages)
     invariant best is none or fits(request, motifs, stages)
     invariant best is not none
       or every tried in frames[..at] { not fits_in(tried, request, motifs, stages) }
@@ -117,6 +148,7 @@ fn best_stack(request: Request, motifs: [Motif], stages: [Stage], dislikes: [F64
     var drafts: List<Draft> = [Draft { tiers: [], end: routes.start(), cost: frame_cost }]
     while not drafts.is_empty() {
       invariant can_all_be_finished(drafts, routes.course())
+      invariant is_complete(best, motifs, stages)
       invariant best is not none or drafts.size > 0
 
       finish(edit routes, frame, drafts, edit best)
@@ -136,7 +168,22 @@ fn best_stack(request: Request, motifs: [Motif], stages: [Stage], dislikes: [F64
 }
 
 spec fn can_all_be_finished(drafts: [Draft], course: Course) -> Bool {
-  every draft in drafts { is_good_for_a_gap(course, draft.end) }
+  every draft in drafts {
+    is_good_for_a_gap(course, draft.end)
+      and reaches(motifs_of(draft.tiers, course.motifs), course.stages, draft.end.stage)
+  }
+}
+
+// Whether the stack, if there is one, has been through every stage.
+spec fn is_complete(best: Finished?, motifs: [Motif], stages: [Stage]) -> Bool {
+  found = best else return true
+  reaches(motifs_of(found.stack.tiers, motifs), stages, stages.size - 1)
+}
+
+spec fn is_a_next_band(offer: Offer, drafts: [Draft], course: Course) -> Bool {
+  offer.draft < drafts.size
+    and offer.tier.motif == offer.choice.motif
+    and is_a_move(course, drafts[offer.draft].end.stage, offer.choice)
 }
 
 fn improves(best: Finished?, cost: F64) -> Bool { best.map(found => cost < found.cost) else true }
@@ -150,6 +197,11 @@ fn finish(edit routes: Routes, frame: Frame, drafts: [Draft], edit best: Finishe
   }
 
   claim best is not none or (old best) is none
+
+  spec course = (old routes).course()
+  claim if is_complete(old best, course.motifs, course.stages) {
+    is_complete(best, course.motifs, course.stages)
+  }
 
   for draft in drafts {
     gaps = routes.gaps(draft.end)
@@ -177,6 +229,7 @@ fn offers_for(
   proved require can_all_be_finished(drafts, routes.course())
   claim routes.course() == (old routes).course()
   claim every offer in result { is_good_for_a_gap(routes.course(), offer.choice.end) }
+  claim every offer in result { is_a_next_band(offer, drafts, routes.course()) }
   claim result.size > 0 or every draft in drafts {
     not can_go_on(routes.course(), draft.end.stage, draft.end.round, draft.end.stitches)
   }
@@ -187,6 +240,7 @@ fn offers_for(
     for at, gap in gaps {
       invariant offers.size > 0 or every tried in gaps[..at] { routes.is_finished_by(tried) }
 
+      if routes.is_finished_by(gap) { continue }
       for choice in routes.choices(gap.end) {
         tier = Tier { motif: choice.motif, round: gap.end.round, stitches: gap.end.stitches }
         taste = distaste(draft, choice, motifs, stages, dislikes)

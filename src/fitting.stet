@@ -2,7 +2,7 @@
 part proofs/fitting
 
 import ./motif { Motif, floats_past }
-import ./plan { Plan, Stage }
+import ./plan { Plan, Stage, can_move, completes }
 import ./request { Request }
 import ./shaping { shrunk }
 import ./shoulder { is_too_loose, is_too_tight }
@@ -36,13 +36,6 @@ pub spec fn has_room(course: Course, round: Int, stitches: Int, motif: Motif) ->
   end < frame.rounds
     and stitches % motif.width() == 0
     and not is_too_loose(course.request, frame.rounds_below + end - 1, stitches * frame.wedges)
-}
-
-// Whether a band of this motif can take a stack from one stage to `next`.
-pub spec fn can_move(stages: [Stage], stage: Int, motif: Motif, next: Int) -> Bool {
-  0 <= stage < stages.size
-    and ((next == stage and stages[stage].is_open)
-      or (next == stage + 1 and stages[stage].is_ended_by(motif)))
 }
 
 pub spec fn can_finish(course: Course, stage: Int, round: Int, stitches: Int) -> Bool {
@@ -141,15 +134,6 @@ pub spec fn is_made_from(yoke: Yoke, motifs: [Motif], stages: [Stage]) -> Bool {
       any motif in motifs { can_replace(motif, band.motif, stages) }
     }
   }
-}
-
-// Whether these bands can take a stack from `stage` to the last.
-pub spec fn completes(bands: [Motif], stages: [Stage], stage: Int) -> Bool {
-  decreases bands.size
-
-  if bands.size == 0 { return stage == stages.size - 1 }
-  (can_move(stages, stage, bands[0], stage) and completes(bands[1..], stages, stage))
-    or (can_move(stages, stage, bands[0], stage + 1) and completes(bands[1..], stages, stage + 1))
 }
 
 // Any yoke that keeps the rules, however it was thought of, shows that a stack fits its request.

@@ -80,8 +80,8 @@ fn allowed_sizes(collection: [Motif], plan: Plan, max_run: Stitches) -> List<Mot
 
   var motifs = collection.filter(motif => plan.might_use(motif) and motif.is_allowed(max_run))
   spec allowed = motifs
-  motifs.sort_by(motif => kind(motif, plan))
-  motifs.dedup_by(motif => kind(motif, plan))
+  motifs.sort_by(motif => kind(motif, plan.stages))
+  motifs.dedup_by(motif => kind(motif, plan.stages))
   prove every motif in motifs { allowed.has(motif) }
   prove every request: Request {
     fits(request, motifs, plan.stages) == fits(request, allowed, plan.stages)
@@ -93,8 +93,9 @@ fn allowed_sizes(collection: [Motif], plan: Plan, max_run: Stitches) -> List<Mot
   motifs
 }
 
-fn kind(motif: Motif, plan: Plan) -> (Int, Int, Text) {
-  (motif.width(), motif.height(), if plan.names(motif) { motif.name } else { "" })
+fn kind(motif: Motif, stages: [Stage]) -> (Int, Int, Bool, Text) {
+  is_named = stages.any(stage => stage.names(motif))
+  (motif.width(), motif.height(), is_named, if is_named { motif.name } else { "" })
 }
 
 fn other_counts(request: Request, motifs: [Motif], stages: [Stage]) -> List<Request> {

@@ -1,4 +1,6 @@
 // Which bands the knitter wants, and which motifs she doesn't.
+part proofs/plan
+
 import ./motif { Motif }
 
 // One entry in her list of bands.
@@ -13,6 +15,18 @@ pub fn Slot.parse(word: Str) -> Slot {
   }
 }
 
+// Whether these bands are the listed ones, in order, with others only in the open places.
+pub spec fn fills(bands: [Motif], slots: [Slot]) -> Bool {
+  decreases bands.size + slots.size
+
+  if slots.size == 0 { return bands.size == 0 }
+  match slots[0] {
+    :named(name) => bands.size > 0 and bands[0].name == name and fills(bands[1..], slots[1..])
+    :any_one => bands.size > 0 and fills(bands[1..], slots[1..])
+    :any_number => fills(bands, slots[1..]) or (bands.size > 0 and fills(bands[1..], slots))
+  }
+}
+
 pub type Goal = named(Text) | any_band | neck
 
 // A stack climbs through stages, from the first. It leaves each by reaching its goal, and may take
@@ -23,18 +37,49 @@ pub fn Stage.names(self, motif: Motif) -> Bool { @goal is :named(name) and name 
 
 pub fn Stage.is_ended_by(self, motif: Motif) -> Bool { @goal is :any_band or @names(motif) }
 
+// Whether a band of this motif can take a stack from one stage to `next`.
+pub spec fn can_move(stages: [Stage], stage: Int, motif: Motif, next: Int) -> Bool {
+  0 <= stage < stages.size
+    and ((next == stage and stages[stage].is_open)
+      or (next == stage + 1 and stages[stage].is_ended_by(motif)))
+}
+
+// Whether these bands can take a stack from `stage` to the last.
+pub spec fn completes(bands: [Motif], stages: [Stage], stage: Int) -> Bool {
+  decreases bands.size
+
+  if bands.size == 0 { return stage == stages.size - 1 }
+  (can_move(stages, stage, bands[0], stage) and completes(bands[1..], stages, stage))
+    or (can_move(stages, stage, bands[0], stage + 1) and completes(bands[1..], stages, stage + 1))
+}
+
+// Whether these bands can take a stack from the first stage to `stage`.
+pub spec fn reaches(bands: [Motif], stages: [Stage], stage: Int) -> Bool {
+  decreases bands.size
+
+  band = bands.last() else return stage == 0
+  below = bands[..bands.size - 1]
+  (can_move(stages, stage, band, stage) and reaches(below, stages, stage))
+    or (can_move(stages, stage - 1, band, stage) and reaches(below, stages, stage - 1))
+}
+
 // The slots are as she listed them, from the chest up, and the stages say the same for the search.
 pub type Plan {
   pub readonly slots: List<Slot>,
   pub readonly without: List<Text>,
   pub readonly stages: List<Stage>,
 }
+  claim @stages == stages_for(@slots, false)
 
 // `... .` means the same as `. ...`, so only the last stage among open places is left open.
 // Otherwise the search would fill its drafts with copies of one stack.
 pub fn Plan.new(slots: [Slot], without: [Text]) -> Plan {
+  claim result.slots == slots and result.without == without
+
   var stages = List<Stage>(), is_open = false
-  for slot in slots {
+  for at, slot in slots {
+    invariant stages + stages_for(slots[at..], is_open) == stages_for(slots, false)
+
     match slot {
       :any_number => is_open = true
       :any_one => stages.push(Stage { is_open: false, goal: :any_band })
@@ -52,11 +97,33 @@ pub fn Plan.new(slots: [Slot], without: [Text]) -> Plan {
 // The plan of a knitter who leaves it all to the program.
 pub const any_bands: Plan = Plan([:any_number], [])
 
-pub fn Plan.names(self, motif: Motif) -> Bool { @slots.has(:named(motif.name)) }
-
 // Whether the motif has a place in the plan, whatever its size and its runs.
 pub fn Plan.might_use(self, motif: Motif) -> Bool {
-  not @without.has(motif.name) and (@names(motif) or @slots.any(slot => slot is not :named(_)))
+  not @without.has(motif.name)
+    and (@slots.has(:named(motif.name)) or @slots.any(slot => slot is not :named(_)))
+}
+
+pub spec fn Plan.is_followed_by(self, bands: [Motif]) -> Bool {
+  fills(bands, @slots) and every band in bands { not @without.has(band.name) }
+}
+
+// A search that keeps to the stages, and to the motifs that might be used, misses no stack.
+pub proof fn Plan.admits(self, bands: [Motif]) {
+  require @is_followed_by(bands)
+  claim completes(bands, @stages, 0)
+  claim every band in bands { @might_use(band) }
+
+  agree_from(bands, @slots, false, @stages, 0)
+  if @slots.all(slot => slot is :named(_)) { each_band_has_a_slot(bands, @slots) }
+}
+
+// Nor does it find one that the knitter didn't list.
+pub proof fn Plan.admits_only(self, bands: [Motif]) {
+  require reaches(bands, @stages, @stages.size - 1)
+  claim fills(bands, @slots)
+
+  halves_join(bands, [], @stages, @stages.size - 1)
+  agree_from(bands, @slots, false, @stages, 0)
 }
 
 // The same list, with `...` before, between and after its entries.

@@ -1,11 +1,9 @@
 // The ways up through one frame, from any stage, round and stitch count to the neck. Plain rounds
 // and bands take turns, and the route starts and ends with plain rounds.
 import ./bounds
-import ./fitting {
-  Course, band_leads_on, can_finish, can_go_on, can_move, gap_leads_on, has_room, tapers_to,
-}
+import ./fitting { Course, band_leads_on, can_finish, can_go_on, gap_leads_on, has_room, tapers_to }
 import ./motif { Motif }
-import ./plan { Stage }
+import ./plan { Stage, can_move }
 import ./request { Request }
 import ./shaping { shrunk }
 import ./shoulder
@@ -111,6 +109,7 @@ pub fn Routes.gaps(edit self, from: Place) -> List<Gap> {
     == can_finish(@course(), from.stage, from.round, from.stitches)
   claim result.any(gap => not @is_finished_by(gap))
     == can_go_on(@course(), from.stage, from.round, from.stitches)
+  claim every gap in result { gap.end.stage == from.stage }
   claim every gap in result {
     @is_finished_by(gap) or is_good_for_a_band(@course(), gap.end)
   }
@@ -156,18 +155,26 @@ pub fn Routes.gaps(edit self, from: Place) -> List<Gap> {
   gaps
 }
 
+pub spec fn is_a_move(course: Course, stage: Int, choice: Choice) -> Bool {
+  choice.motif < course.motifs.size
+    and can_move(course.stages, stage, course.motifs[choice.motif], choice.end.stage)
+}
+
 // Every band that can start where a gap ends, and leads on to the neck.
 pub fn Routes.choices(edit self, from: Place) -> List<Choice> {
   proved require 0 <= from.round and @frame.top <= from.stitches <= @frame.bottom
   claim @course() == (old self).course()
   claim (result.size > 0) == band_leads_on(@course(), from.stage, from.round, from.stitches)
   claim every choice in result { is_good_for_a_gap(@course(), choice.end) }
+  claim every choice in result { is_a_move(@course(), from.stage, choice) }
 
   spec course = @course()
   var choices = List<Choice>()
   for index in 0..@motifs.size {
     invariant (choices.size > 0) == any motif in course.motifs[..index] {
-      leads_on(course, from, motif, from.stage) or leads_on(course, from, motif, from.stage + 1)
+      any next in from.stage..from.stage + 2 {
+        can_move(course.stages, from.stage, motif, next) and leads_on(course, from, motif, next)
+      }
     }
 
     if @stages[from.stage].is_open and @choice(from, index, from.stage) is some(choice) {
@@ -194,7 +201,9 @@ fn Routes.choice(edit self, from: Place, motif: Size, stage: Int) -> Choice? {
   proved require motif < @motifs.size
   claim @course() == (old self).course()
   claim (result is not none) == leads_on(@course(), from, @motifs[motif], stage)
-  claim if result is some(choice) { is_good_for_a_gap(@course(), choice.end) }
+  claim if result is some(choice) {
+    is_good_for_a_gap(@course(), choice.end) and choice.motif == motif and choice.end.stage == stage
+  }
 
   height = @motifs[motif].height()
   end = Place { ..from, stage, round: from.round + height }

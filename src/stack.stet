@@ -2,7 +2,7 @@
 import ./motif { Motif }
 import ./request { Request }
 import ./shaping
-import ./yoke { Band, Plain, Section, Yoke }
+import ./yoke { Band, Plain, Section, Yoke, bands_in }
 
 // With fewer wedges than this, the eye doesn't see the bands as lining up.
 const min_wedges = 4
@@ -67,15 +67,21 @@ pub spec fn uses_only(sections: [Section], motifs: [Motif]) -> Bool {
   }
 }
 
+pub spec fn motifs_of(tiers: [Tier], motifs: [Motif]) -> [Motif] {
+  tiers.filter_map(tier => if tier.motif < motifs.size { motifs[tier.motif] } else { none })
+}
+
 // Fills the rounds around the bands with plain ones, which share the decreases.
 pub fn Stack.lay_out(self, request: Request, motifs: [Motif]) -> Yoke {
   claim result.request == request
   claim uses_only(result.sections, motifs)
+  claim bands_in(result.sections) == motifs_of(@tiers, motifs)
 
   Frame { wedges, bottom, top, rounds, .. } = @frame
   var sections = List<Section>(), round = 0, stitches = bottom
   sections.append(evening_out(request.chest, bottom * wedges))
-  for tier in @tiers {
+  for at, tier in @tiers {
+    invariant bands_in(sections) == motifs_of(@tiers[..at], motifs)
     invariant uses_only(sections, motifs)
 
     motif = motifs[tier.motif]
@@ -86,16 +92,21 @@ pub fn Stack.lay_out(self, request: Request, motifs: [Motif]) -> Yoke {
   }
 
   sections.append(@frame.plain_rounds(stitches, top, rounds - round))
+  prove bands_in(sections) == motifs_of(@tiers, motifs)
   sections.append(evening_out(top * wedges, request.neck))
+  prove bands_in(sections) == motifs_of(@tiers, motifs)
   Yoke.of(request, wedges, sections) else panic("the search proposed a stack that breaks a rule")
 }
 
 fn evening_out(before: Int, after: Int) -> List<Section> {
+  claim bands_in(result).size == 0
+
   if before == after { [] } else { [:plain(Plain { before, after })] }
 }
 
 fn Frame.plain_rounds(self, from: Int, to: Int, rounds: Int) -> List<Section> {
   claim every section in result { section is :plain(_) }
+  claim bands_in(result).size == 0
 
   var sections = List<Section>(), before = from
   for after in shaping.taper(from, to, rounds) {

@@ -63,6 +63,10 @@ pub fn Yoke.band_count(self) -> Size { @sections.count(section => section is :ba
 
 // Each band's motif, from the chest up.
 pub spec fn bands_in(sections: [Section]) -> [Motif] {
+  claim every section in sections {
+    if section is :band(band) { result.has(band.motif) }
+  }
+
   sections.filter_map(section => if section is :band(band) { band.motif } else { none })
 }
 
