@@ -69,8 +69,6 @@ fn near_the_curve(request: Request) -> List<Span> {
   }
 
   for stitches in 0..spans.size {
-    invariant is_loose_after(request, stitches, last)
-    invariant every count, span in spans { is_tight_before(request, count, span.first) }
     invariant every done in 0..stitches { is_loose_after(request, done, spans[done].last) }
 
     while last >= 0 and stitches > shoulder.most_stitches(request, last) { last -= 1 }
@@ -202,10 +200,6 @@ fn add_gaps(edit gaps: List<Span>, left: Int, ends: Span) {
   var from = left, most = left
   for plain in 1..5 {
     invariant left <= from <= most + 1
-    invariant every count: Int {
-      if count > most { shrunk(count, plain - 1) > left }
-    }
-
     invariant every count in from..gaps.size {
       every fewer in 1..plain { shrunk(count, fewer) > left }
     }

@@ -98,6 +98,9 @@ pub fn design(request: Request, collection: [Motif], plan: Plan, variation: Int)
   dislikes = dislikes_for(request, collection, plan, variation)
   best = try best_stack(request, motifs, plan.stages, dislikes)
   proof plan.admits_only(motifs_of(best.stack.tiers, motifs))
+
+  // Turning a motif keeps its name, so none of these is ruled out.
+  prove every motif in motifs { not plan.without.has(motif.name) }
   best.stack.lay_out(request, motifs)
 }
 

@@ -169,7 +169,5 @@ proof fn every_stage_is_passed(course: Course) {
     no_stage_is_skipped(course, 0, 0, course.frame.bottom, stage + 1)
   }
 
-  claim course.stages.size <= course.frame.rounds by {
-    no_stage_is_skipped(course, 0, 0, course.frame.bottom, course.stages.size - 1)
-  }
+  claim course.stages.size <= course.frame.rounds
 }

@@ -38,15 +38,12 @@ proof fn agree_from(bands: [Motif], slots: [Slot], is_open: Bool, stages: [Stage
   claim completes(bands, stages, stage)
     == if is_open { fills_after_extras(bands, slots) } else { fills(bands, slots) }
 
-  prove stages[stage] == stages_for(slots, is_open)[0]
-
   if bands.size > 0 { agree_from(bands[1..], slots, is_open, stages, stage) }
   if slots.size > 0 {
     extras_can_wait(bands, slots)
     if slots[0] is :any_number {
       agree_from(bands, slots[1..], true, stages, stage)
     } else if bands.size > 0 {
-      prove stages[stage + 1..] == stages_for(slots, is_open)[1..]
       agree_from(bands[1..], slots[1..], is_open and slots[0] is :any_one, stages, stage + 1)
     }
   }
@@ -68,8 +65,6 @@ proof fn halves_join(below: [Motif], above: [Motif], stages: [Stage], stage: Int
   if below.last() is some(band) {
     rest = below[..below.size - 1]
     stayed = can_move(stages, stage, band, stage) and reaches(rest, stages, stage)
-    prove ([band] + above)[1..] == above
     halves_join(rest, [band] + above, stages, if stayed { stage } else { stage - 1 })
-    prove rest + ([band] + above) == below + above
   }
 }
