@@ -19,6 +19,7 @@ CELL = 20
 CHAR_WIDTH = 7
 CONTRASTS = [chr(0x100 + at) for at in range(250)]
 DEFAULT_YARNS = ["cream (#f4ecdc)", "navy (#1f3a5f)", "rust (#b0452b)"]
+MORE_BANDS = "\nYour counts would fit with more bands: put --band ... around and between yours.\n"
 SPELLINGS = {
     **dict.fromkeys(["navy", "NAVY", "#000080", "rgb(0 0 128)"], "#000080"),
     **dict.fromkeys(["red", "#F00", "#ff0000ff", "hsl(0, 100%, 50%)"], "#ff0000"),
@@ -194,11 +195,20 @@ def check_yarns(listed, given, rounds, bands):
     assert listed == [("MC", main), *zip(names, first_typed.values())], listed
 
 
-def check(counts, motifs=None, yarns=None, variation=1):
+def check_order(pattern, bands, without):
+    """The bands are the listed ones, with others only in the open places, and none is ruled out."""
+    names = re.findall(r"^Band \d+, (.*): ", pattern, re.MULTILINE)
+    places = {".": ".*\n", "...": "(.*\n)*"}
+    listed = "".join(places.get(band) or re.escape(f"{band}\n") for band in bands)
+    assert re.fullmatch(listed, "\n".join(names) + "\n") and not set(names) & set(without), names
+
+
+def check(counts, motifs=None, yarns=None, variation=1, bands=(), without=()):
     """Checks the yoke, or if nothing fits then each one that's offered, and says which it was."""
     chest, neck, depth, max_run = counts
     options = f"--chest {chest} --neck {neck} --depth {depth} --max-run {max_run}".split()
     options += ["--variation", str(variation)]
+    options += [f"--band={band}" for band in bands] + [f"--without={name}" for name in without]
     if yarns:
         options += ["--main", yarns[0], *(f"--contrast={yarn}" for yarn in yarns[1:])]
     if motifs:
@@ -210,12 +220,18 @@ def check(counts, motifs=None, yarns=None, variation=1):
     if run.returncode == 1:
         offers = re.findall(r"^  --chest.*", run.stderr, re.MULTILINE)
         for offer in offers:
-            assert check(tuple(map(int, offer.split()[1::2])), motifs, yarns, variation) == "made"
+            offered = tuple(map(int, offer.split()[1::2]))
+            assert check(offered, motifs, yarns, variation, bands, without) == "made"
+        more = ["...", *(word for band in bands if band != "..." for word in (band, "..."))]
+        is_looser = bool(bands) and more != bands
+        would_fit = is_looser and check(counts, motifs, yarns, variation, more, without) == "made"
+        assert run.stderr.endswith(MORE_BANDS) == would_fit, options
         return "offered" if offers else "refused"
 
     try:
         assert run.returncode == 0, run.stderr
         check_outputs(run.stdout, counts, motifs, yarns or DEFAULT_YARNS)
+        check_order(run.stdout, bands or ["..."], without)
     except Exception:
         print("The job was", *options, motifs)
         raise
@@ -275,6 +291,16 @@ def check_random(rng):
     return check(counts, motifs, rng.choice([yarns, yarns, None]), rng.randint(1, 99))
 
 
+def check_random_bands(rng):
+    neck = rng.randint(16, 120)
+    counts = (neck + rng.randint(0, 2 * neck), neck, rng.randint(10, 60), rng.randint(4, 12))
+    motifs = {f"motif {at}": random_motif(rng) for at in range(rng.randint(3, 8))}
+    without = rng.sample(list(motifs), rng.randint(0, 2))
+    names = [name for name in motifs if name not in without]
+    bands = [rng.choice([".", "...", rng.choice(names)]) for _ in range(rng.randint(0, 6))]
+    return check(counts, motifs, None, rng.randint(1, 99), bands, without)
+
+
 def check_spellings(rng):
     """The same few yarns recur under several spellings, often more of them than there are bands."""
     yarns = ["#fffff0", *rng.choices(list(SPELLINGS), k=rng.randint(1, 7))]
@@ -301,7 +327,11 @@ assert "knit in CC151" in ElementTree.parse("chart.svg").getroot().itertext()
 
 # The largest yoke that the command takes.
 assert check((2000, 100, 500, 5)) == "made"
+assert check((2000, 100, 500, 5), bands=["pines", "...", "hearts", "..."]) == "made"
 
 outcomes = [check_random(random.Random(seed)) for seed in range(200)]
 assert outcomes.count("made") >= 100 and outcomes.count("offered") >= 20, outcomes
 assert all(check_spellings(random.Random(seed)) == "made" for seed in range(100))
+
+outcomes = [check_random_bands(random.Random(seed)) for seed in range(100)]
+assert outcomes.count("made") >= 30 and outcomes.count("offered") >= 30, outcomes
