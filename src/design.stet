@@ -3,6 +3,7 @@
 // time, and charges them for repeating themselves. Every draft can be finished, so none is a dead
 // end.
 import random
+import ./bounds
 import ./fitting { Course, can_finish, can_go_on, fits, fits_in, has_a_stack, is_made_from, usable }
 import ./motif { Motif, floats_past, is_turn_of }
 import ./plan { Plan, Stage, completes, reaches }
@@ -134,7 +135,7 @@ fn best_stack(request: Request, motifs: [Motif], stages: [Stage], dislikes: [F64
   var best: Finished? = none
 
   // Narrow wedges are quick to search, and what they find rules out most of the wide ones.
-  frames = stack.frames(request).reversed()
+  frames = bounds.likely_frames(request, motifs, stages).reversed()
   for at, frame in frames {
     invariant is_complete(best, motifs, stages)
     invariant best is none or fits(request, motifs, stages)

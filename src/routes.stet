@@ -170,6 +170,7 @@ pub fn Routes.choices(edit self, from: Place) -> List<Choice> {
 
   spec course = @course()
   var choices = List<Choice>()
+  choices.reserve(@motifs.size)
   for index in 0..@motifs.size {
     invariant (choices.size > 0) == any motif in course.motifs[..index] {
       any next in from.stage..from.stage + 2 {
@@ -177,6 +178,7 @@ pub fn Routes.choices(edit self, from: Place) -> List<Choice> {
       }
     }
 
+    if from.stitches % @motifs[index].width() != 0 { continue }
     if @stages[from.stage].is_open and @choice(from, index, from.stage) is some(choice) {
       choices.push(choice)
     }
@@ -196,9 +198,9 @@ spec fn leads_on(course: Course, from: Place, motif: Motif, stage: Int) -> Bool 
     and gap_leads_on(course, stage, from.round + motif.rows.size, from.stitches)
 }
 
-fn Routes.choice(edit self, from: Place, motif: Size, stage: Int) -> Choice? {
+inline fn Routes.choice(edit self, from: Place, motif: Size, stage: Int) -> Choice? {
   proved require 0 <= from.round and @frame.top <= from.stitches <= @frame.bottom
-  proved require motif < @motifs.size
+  proved require motif < @motifs.size and from.stitches % @motifs[motif].width() == 0
   claim @course() == (old self).course()
   claim (result is not none) == leads_on(@course(), from, @motifs[motif], stage)
   claim if result is some(choice) {
@@ -207,7 +209,7 @@ fn Routes.choice(edit self, from: Place, motif: Size, stage: Int) -> Choice? {
 
   height = @motifs[motif].height()
   end = Place { ..from, stage, round: from.round + height }
-  if from.stitches % @motifs[motif].width() != 0 or end.round >= @frame.rounds { return none }
+  if end.round >= @frame.rounds { return none }
 
   stitches = from.stitches * @frame.wedges
   first = @frame.rounds_below + from.round
@@ -222,15 +224,15 @@ fn Routes.choice(edit self, from: Place, motif: Size, stage: Int) -> Choice? {
   Choice { motif, end, cost: band_cost + misfit_cost * misfit * F64(height), rest }
 }
 
-fn Routes.least_from_gap(edit self, from: Place) -> F64? {
+inline fn Routes.least_from_gap(edit self, from: Place) -> F64? {
   proved require is_inside(@frame, from)
   claim @course() == (old self).course()
   claim (result is not none) == gap_leads_on(@course(), from.stage, from.round, from.stitches)
 
   at = @index(from)
-  @from_gap[from.stage].grow_to(at + 1, :unknown)
-  if @from_gap[from.stage][at] is :unknown {
+  if at >= @from_gap[from.stage].size or @from_gap[from.stage][at] is :unknown {
     least = @gaps(from).map(gap => gap.cost + gap.rest).min_by(cost => cost)
+    @from_gap[from.stage].grow_to(at + 1, :unknown)
     @from_gap[from.stage][at] = Memo.of(least)
   }
 
@@ -243,9 +245,9 @@ fn Routes.least_from_band(edit self, from: Place) -> F64? {
   claim (result is not none) == band_leads_on(@course(), from.stage, from.round, from.stitches)
 
   at = @index(from)
-  @from_band[from.stage].grow_to(at + 1, :unknown)
-  if @from_band[from.stage][at] is :unknown {
+  if at >= @from_band[from.stage].size or @from_band[from.stage][at] is :unknown {
     least = @choices(from).map(choice => choice.cost + choice.rest).min_by(cost => cost)
+    @from_band[from.stage].grow_to(at + 1, :unknown)
     @from_band[from.stage][at] = Memo.of(least)
   }
 
