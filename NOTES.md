@@ -14,6 +14,7 @@ None.
 8. A run never changes or removes any file of mine but the two drawings.
 9. The bands that I knit are the ones that I listed, in my order, with others only in the places that I left open, and none that I ruled out.
 10. I'm told that my bands don't fit only when they can't, and any counts that I'm offered work with them.
+11. Every band of a motif that I spaced has exactly the stitches that I added between its repeats, and no other motif changes.
 
 ## Other rules that a user would notice
 - The depth is in rounds. The chest count is all the stitches at the base of the yoke, body and sleeves together.
@@ -23,10 +24,14 @@ None.
 - The yoke is knitted from the chest up, with k2tog as the only decrease. It never increases, so a neck that's larger than the chest is refused.
 - Among the stacks that fit, the choice favors a close fit, narrow wedges, no odd stitches, two plain rounds between bands, tall and short motifs in turn, and no motif twice. It's a good stack, and not always the best one. The same input always gives the same stack.
 - `--band` lists the whole stack from the chest up: a name is one band of that motif, `.` is one band of the program's choosing, and `...` is any number of them, or none. No band uses a motif that's in `--without`. Every rule of when a stack fits holds for my bands too, so if I name a motif with an overlong run, nothing fits.
-- Open places are filled by the same tastes. They may reuse a motif that I named, and "no motif twice" counts my bands above as well as below. A variation favors the same motifs whatever I list or rule out.
+- Open places are filled by the same tastes. They may reuse a motif that I named, and "no motif twice" counts my bands above as well as below. A variation favors the same motifs whatever I list, rule out or space.
 - Lists that mean the same, such as `... .` and `. ... ...`, give the same pattern. `--band ...` alone gives the same as no list.
 - A "Left out" line is given once for each motif with an overlong run that might have been used: never for one in `--without`, and only for those that I named if my list has no open place.
 - These are refused with exit 2, and only the first that applies is reported: a name that the collection doesn't have (`no motif named`, with the names that it has), a motif that's in `both` options, and a `--without` that leaves `no motifs left`.
+- `--space NAME=N` adds N stitches of the main color, from 0 to 12, at the left edge of every row of that motif's chart, before it's turned. They're part of its repeat in every band of it. Spacing a motif doesn't ask for a band of it, and has no effect on one in `--without`.
+- A spaced motif's runs are measured with its added stitches, so spacing can leave a motif out, or let one in by parting a run of the contrast at its join. A row that was all contrast now has both colors, and is measured. The "Left out" lines and the offers are for the spaced motifs.
+- A motif can be spaced past 2,000 stitches. Like any that's too wide, it just fits nowhere.
+- A `--space` is refused with exit 2 if it has no `=` or any other N (`0 to 12`), if the collection doesn't have the name before its last `=` (`no motif named`), or if that motif was already spaced, even by 0 (`twice`). N is digits alone, so `02` is 2 and `+2` is refused.
 - A symmetrical motif's repeat is turned to start on the mirror line nearest to its edge, so that the bands line up to within half a stitch. Other motifs start as they were drawn.
 - A motif needs both colors, and a name that no other has.
 - The offers are up to three pairs of chest and neck counts, within 24 stitches in all, and the nearest depth. If none of those is within 12 stitches and rounds in all, the nearest change of both that is within 12 is added. If there's still no offer, all three are changed by whole tenths, up to three. The shortest longer run that would work is offered too. If that leaves nothing, I get the offers for the shortest longer run that has any. There may still be none.
