@@ -3,16 +3,31 @@ import ./request { Stitches, max_rounds, max_stitches }
 
 pub type Yarn = main | contrast
 
+// How many stitches the knitter adds between one repeat and the next.
+pub const max_space = 12
+pub type Space = Int where 0 <= it <= max_space
+
+// Even the widest chart can be spaced.
+const max_width = max_stitches + max_space
+pub type Width = Int where 1 <= it <= max_width
+
 // One repeat of one round, in the order that it's knitted.
-pub type Row = List<Yarn> where 1 <= it.size <= max_stitches
+pub type Row = List<Yarn> where 1 <= it.size <= max_width
 
 // The first row is the first to be knitted, so it's the bottom one on a chart.
 pub data Motif { name: Text, rows: List<Row> }
   where 1 <= rows.size <= max_rounds, every row in rows { row.size == rows[0].size }
 
-pub fn Motif.width(self) -> Stitches { @rows[0].size }
+pub fn Motif.width(self) -> Width { @rows[0].size }
 
 pub fn Motif.height(self) -> Int { @rows.size }
+
+// The stitches go at the left edge of the chart, which is the last to be knitted.
+pub fn Motif.spaced(self, space: Space) -> Motif {
+  require @width() + space <= max_width
+
+  Motif { name: @name, rows: @rows.map(row => row + List.filled(space, Yarn.main)) }
+}
 
 // Whether `length` stitches from `start` share a color, when the row is knitted over and over.
 pub spec fn is_run(row: [Yarn], start: Int, length: Int) -> Bool {

@@ -1,3 +1,5 @@
+import ./samples { drawn }
+
 fn row_of(text: Str) -> Row {
   text.bytes.map(mark => if mark == '#' { Yarn.contrast } else { Yarn.main })
 }
@@ -30,6 +32,18 @@ test "the longest run is the one seen in three repeats side by side" (yarns: Lis
   }
 
   expect longest_run_in(row) == longest
+}
+
+test "space goes on every row, at the left edge of the chart" {
+  flags = drawn("flags", "### ##. ...")
+  expect flags.spaced(2) == drawn("flags", "..### ..##. .....")
+  expect flags.spaced(0) == flags
+}
+
+test "space can lengthen a run, make one of a solid row, or part one at the join" {
+  expect motif_of([".#."]).spaced(2).longest_run() == 4
+  expect motif_of(["####", "#.#."]).spaced(1).longest_run() == 4
+  expect motif_of(["##.##"]).spaced(1).longest_run() == 2
 }
 
 test "a symmetrical motif is turned to start on a mirror line" {

@@ -243,12 +243,13 @@ pub fn works(request: Request, collection: [Motif], plan: Plan) -> Bool {
   routes.any_stack_fits(request, allowed_sizes(collection, plan, request.max_run), plan.stages)
 }
 
-// The runs at which more motifs are allowed, from the shortest.
+// The runs at which more motifs are allowed, from the shortest. A spaced motif's can be longer than
+// --max-run takes, but then it's wider than any yoke.
 fn longer_runs(request: Request, collection: [Motif], plan: Plan) -> List<Int> {
   var runs = collection
     .filter(motif => plan.might_use(motif))
     .map(motif => motif.longest_run())
-    .filter(run => run > request.max_run)
+    .filter(run => request.max_run < run <= max_stitches)
     .sorted()
   runs.dedup()
   runs

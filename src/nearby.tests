@@ -27,6 +27,12 @@ test "offers stay inside the ranges that the command takes" {
     == [Request { chest: 2000, neck: 2000, depth: 4, max_run: 1 }]
 }
 
+test "a run that's spaced past the longest that the command takes isn't offered" {
+  motifs = [drawn("widest", "#{".".repeat(1999)}").spaced(12)]
+  request = Request { chest: 24, neck: 24, depth: 3, max_run: 5 }
+  expect workable(request, motifs, any_bands).is_empty()
+}
+
 test "if no small change is enough, a larger one is offered" {
   motifs = [drawn("wide", "#.".repeat(25))]
   request = Request { chest: 160, neck: 160, depth: 5, max_run: 5 }
