@@ -1,0 +1,28 @@
+// Which motifs the knitter wants more room between, and how much.
+import ./motif { Motif, Space }
+
+pub data Spacing { by_name: Map<Text, Space> }
+
+// Leaves every motif as it was drawn.
+pub const as_drawn: Spacing = Spacing { by_name: Map() }
+
+pub type Mistake = malformed(Text) | unknown(Text) | twice(Text)
+
+// Takes the NAME=N of each --space.
+pub fn Spacing.parse(words: [Text], collection: [Motif]) -> Spacing {
+  var by_name = Map<Text, Space>()
+  for word in words {
+    (name, some(digits)) = word.cut_last('=') else fail Mistake.malformed(word)
+    number = digits.parse_digits(10) else fail Mistake.malformed(word)
+    space = Space.of(number) else fail Mistake.malformed(word)
+    if not collection.any(motif => motif.name == name) { fail Mistake.unknown(name) }
+    if by_name.has(name) { fail Mistake.twice(name) }
+    by_name[name] = space
+  }
+
+  Spacing { by_name }
+}
+
+pub fn Spacing.applied_to(self, collection: [Motif]) -> List<Motif> {
+  collection.map(motif => motif.spaced(@by_name.get(motif.name) else 0))
+}
