@@ -9,6 +9,7 @@ import ./motif { Motif, floats_past, is_turn_of }
 import ./plan { Plan, Stage, completes, reaches }
 import ./request { Request }
 import ./routes { Choice, Place, Routes, is_a_move, is_good_for_a_gap }
+import ./spacing { Spacing, as_drawn }
 import ./stack { Frame, Stack, Tier, motifs_of }
 import ./yoke { Yoke, bands_in }
 
@@ -40,7 +41,14 @@ data Offer { draft: Size, tier: Tier, choice: Choice, cost: F64 }
 data Finished { stack: Stack, cost: F64 }
 
 // Returns none if no stack both fits and follows the plan. Each variation favors different motifs.
-pub fn design(request: Request, collection: [Motif], plan: Plan, variation: Int) -> Yoke? {
+pub fn design(
+  request: Request,
+  originals: [Motif],
+  plan: Plan,
+  variation: Int,
+  spacing: Spacing = as_drawn,
+) -> Yoke? {
+  spec collection = spacing.applied_to(originals)
   claim (result is not none) == has_a_stack(request, collection, plan)
 
   // It gives up only if no yoke that keeps the rules can be made from the motifs that are allowed.
@@ -73,7 +81,8 @@ pub fn design(request: Request, collection: [Motif], plan: Plan, variation: Int)
     }
   }
 
-  allowed = collection.filter(motif => plan.might_use(motif) and motif.is_allowed(request.max_run))
+  allowed = spacing.applied_to(originals)
+    .filter(motif => plan.might_use(motif) and motif.is_allowed(request.max_run))
   motifs = allowed.map(motif => motif.centered())
   proof fitting.replacements_fit(request, motifs, allowed, plan.stages)
   proof fitting.replacements_fit(request, allowed, motifs, plan.stages)
@@ -96,7 +105,7 @@ pub fn design(request: Request, collection: [Motif], plan: Plan, variation: Int)
     plan.admits(bands_in(yoke.sections))
   }
 
-  dislikes = dislikes_for(request, collection, plan, variation)
+  dislikes = dislikes_for(motifs, originals, request.max_run, variation)
   best = try best_stack(request, motifs, plan.stages, dislikes)
   proof plan.admits_only(motifs_of(best.stack.tiers, motifs))
 
@@ -115,17 +124,21 @@ spec fn is_one_of(band: Motif, collection: [Motif], max_run: Int) -> Bool {
   }
 }
 
-// Returns one for each motif that can be used. They're drawn for all that have no overlong run, so
-// that ruling one out doesn't change what a variation thinks of the others.
-fn dislikes_for(request: Request, collection: [Motif], plan: Plan, variation: Int) -> List<F64> {
-  var rng = random.new(variation), dislikes = List<F64>()
-  for motif in collection {
-    if not motif.is_allowed(request.max_run) { continue }
-    dislike = dislike_cost * rng.float()
-    if plan.might_use(motif) { dislikes.push(dislike) }
+// Returns one for each of `motifs`. They're dealt to the collection as it was drawn, first to those
+// with no overlong run, so that ruling one out or spacing it doesn't change what a variation thinks
+// of the others.
+fn dislikes_for(motifs: [Motif], originals: [Motif], max_run: Int, variation: Int) -> List<F64> {
+  var rng = random.new(variation), by_name = Map<Text, F64>()
+  for motif in originals {
+    if motif.is_allowed(max_run) { by_name[motif.name] = dislike_cost * rng.float() }
   }
 
-  dislikes
+  // Spacing can let one of the rest in, by parting its run.
+  for motif in originals {
+    if not by_name.has(motif.name) { by_name[motif.name] = dislike_cost * rng.float() }
+  }
+
+  motifs.map(motif => by_name.get(motif.name) else panic("every motif is from the collection"))
 }
 
 fn best_stack(request: Request, motifs: [Motif], stages: [Stage], dislikes: [F64]) -> Finished? {

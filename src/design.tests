@@ -14,8 +14,9 @@ fn names_for(
   motifs: [Motif],
   variation: Int,
   plan: Plan = any_bands,
+  spacing: Spacing = as_drawn,
 ) -> List<Text> {
-  band_names(design(request, motifs, plan, variation) else panic("no stack fits"))
+  band_names(design(request, motifs, plan, variation, spacing) else panic("no stack fits"))
 }
 
 // Checks the shape by README.md's words, without Yoke's own rules. Returns whether a stack fits.
@@ -24,9 +25,14 @@ fn check_against_model(
   motifs: [Motif],
   variation: Int = 1,
   plan: Plan = any_bands,
+  spacing: Spacing = as_drawn,
 ) -> Bool {
-  found = design(request, motifs, plan, variation)
-  expect (found is not none) == model.fits(request, motifs, plan)
+  found = design(request, motifs, plan, variation, spacing)
+  redrawn = motifs.map(motif => {
+    if spacing.by_name.get(motif.name) is some(dots) { model.redrawn(motif, dots) } else { motif }
+  })
+
+  expect (found is not none) == model.fits(request, redrawn, plan)
   yoke = found else return false
   expect yoke.wedges >= 4 and not band_names(yoke).is_empty()
   expect model.follows(band_names(yoke), plan)
@@ -121,6 +127,20 @@ test "the model agrees on many sweaters with a list of bands" {
   expect 50 < fitting < 450
 }
 
+test "the model agrees on many sweaters with spaced motifs" {
+  set_time_limit(120s)
+  var rng = random.new(1), fitting = 0
+  for seed in 0..500 {
+    job = model.sweater(seed)
+    request = Request { ..job.request, max_run: 5 + rng.below(12) }
+    plan = model.random_plan(job.motifs, seed)
+    spacing = Spacing.parse(job.motifs.map(motif => "{motif.name}={rng.below(13)}"), job.motifs)
+    if check_against_model(request, job.motifs, seed, plan, spacing) { fitting += 1 }
+  }
+
+  expect 50 < fitting < 450
+}
+
 test "a motif whose run is too long only at its join is left out" {
   motifs = [drawn("spot", "..#.."), drawn("checks", "#. .#")]
   request = Request { chest: 120, neck: 80, depth: 20, max_run: 4 }
@@ -176,6 +196,21 @@ test "ruling out one motif doesn't change which others a variation favors" {
   for other in motifs.filter(motif => not favorite.has(motif.name)) {
     expect names_for(request, motifs, variation, Plan([:any_number], [other.name])) == favorite
   }
+}
+
+test "spacing a motif until it's left out is like ruling it out" {
+  (motifs, variation) = (collection.built_in, each(1..=4))
+  expect names_for(sweater, motifs, variation, any_bands, Spacing.parse(["seeds=12"], motifs))
+    == names_for(sweater, motifs, variation, plan_of("", ["seeds"]))
+}
+
+test "spacing a motif that's ruled out has no effect, whatever it does to its runs" {
+  motifs = ["a", "b"].map(name => drawn(name, "##.##"))
+    + ["c", "d", "e"].map(name => drawn(name, "##.##."))
+  (request, variation) = (Request { chest: 24, neck: 24, depth: 3, max_run: 2 }, each(1..=8))
+  plan = Plan([:any_number], ["a", "c"])
+  expect names_for(request, motifs, variation, plan, Spacing.parse(["a=1", "b=1", "c=6"], motifs))
+    == names_for(request, motifs, variation, plan, Spacing.parse(["b=1"], motifs))
 }
 
 test "a motif that was drawn off center is lined up" {

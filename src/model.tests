@@ -16,6 +16,15 @@ pub fn is_near_the_curve(request: Request, round: Int, stitches: Int) -> Bool {
   0.9 * curve - 1e-9 <= F64(stitches) <= 1.25 * curve + 1e-9
 }
 
+// The motif that a knitter gets by redrawing its chart with more dots at the start of each line.
+pub fn redrawn(motif: Motif, dots: Int) -> Motif {
+  lines = motif.rows.reversed().map(row => {
+    ".".repeat(dots) + row.reversed().map(yarn => if yarn is :main { "." } else { "#" }).join("")
+  })
+
+  drawn(motif.name, lines.join(" "))
+}
+
 // The motifs that aren't ruled out, and have no overlong run in two repeats side by side.
 pub fn usable(collection: [Motif], plan: Plan, max_run: Int) -> List<Motif> {
   collection.filter(
