@@ -7,12 +7,13 @@ import ./chart
 import ./collection
 import ./design
 import ./fitting { has_a_stack }
-import ./motif { Motif }
+import ./motif { Motif, max_space }
 import ./nearby
 import ./palette { Palette, YarnShade }
 import ./picture
 import ./plan { Plan }
 import ./request { Request, Rounds, Stitches }
+import ./spacing { Spacing }
 import ./written
 import ./yoke { Yoke }
 
@@ -25,6 +26,7 @@ data Options {
   max_run: Stitches,          // the longest run allowed in one color
   band: List<Text>,           // the next band up: a name, . for any one, or ... for any number
   without: List<Text>,        // a motif that no band may use
+  space: List<Text>,          // put N more stitches, from 0 to 12, between a motif's repeats
   variation: Int = 1,         // another number favors other motifs
   main: YarnShade?,           // the main color, as in CSS (#f4ecdc by default)
   contrast: List<YarnShade>,  // a contrast color; give several, and the bands take turns
@@ -35,6 +37,7 @@ Options is cli.Cli {
   motifs as "MOTIFS",
   band as "--band NAME",
   without as "--without NAME",
+  space as "--space NAME=N",
   main as "--main COLOR",
   contrast as "--contrast COLOR",
   out as "-o --out FOLDER"
@@ -85,12 +88,25 @@ fn read_motifs(file: cli.File?) -> List<Motif> {
 fn read_plan(options: Options, motifs: [Motif]) -> Plan {
   Plan.parse(options.band, options.without, motifs) catch mistake {
     fail Failure.bad_input(match mistake {
-      :unknown(name) =>
-        "no motif named {name}; the collection has {motifs.map(motif => motif.name).join(", ")}"
+      :unknown(name) => no_motif_named(name, motifs)
       :in_both(name) => "{name} is in both --band and --without"
       :no_motifs_left => "no motifs left: every one is in --without"
     })
   }
+}
+
+fn read_spacing(options: Options, motifs: [Motif]) -> Spacing {
+  Spacing.parse(options.space, motifs) catch mistake {
+    fail Failure.bad_input(match mistake {
+      :malformed(word) => "--space takes NAME=N, with N from 0 to {max_space}, not \"{word}\""
+      :unknown(name) => no_motif_named(name, motifs)
+      :twice(name) => "{name} is in --space twice"
+    })
+  }
+}
+
+fn no_motif_named(name: Str, motifs: [Motif]) -> Text {
+  "no motif named {name}; the collection has {motifs.map(motif => motif.name).join(", ")}"
 }
 
 fn no_fit_message(options: Options, request: Request, motifs: [Motif], plan: Plan) -> Text {
@@ -186,15 +202,17 @@ fn run(options: Options) {
     )
   }
 
-  motifs = read_motifs(options.motifs)
-  plan = read_plan(options, motifs)
+  originals = read_motifs(options.motifs)
+  plan = read_plan(options, originals)
+  spacing = read_spacing(options, originals)
+  motifs = spacing.applied_to(originals)
   for motif in motifs {
     if plan.might_use(motif) and not motif.is_allowed(max_run) {
       io.print_error("Left out {motif.name}: it has a run of {motif.longest_run()} in one color.")
     }
   }
 
-  yoke = design.design(request, motifs, plan, options.variation)
+  yoke = design.design(request, originals, plan, options.variation, spacing)
     else fail Failure.no_fit(no_fit_message(options, request, motifs, plan))
   save_drawings(options, yoke, palette) catch io.Error(e) { fail Failure.not_written("{e}") }
   io.write_stdout(written.pattern(yoke, palette)) catch e { fail Failure.not_written("{e}") }
