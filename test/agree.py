@@ -203,12 +203,19 @@ def check_order(pattern, bands, without):
     assert re.fullmatch(listed, "\n".join(names) + "\n") and not set(names) & set(without), names
 
 
-def check(counts, motifs=None, yarns=None, variation=1, bands=(), without=()):
+def redrawn(motifs, spaces):
+    """Returns the collection with each space drawn in, at the left edge of its motif's chart."""
+    spaced = {name: ["." * space + row for row in motifs[name]] for name, space in spaces}
+    return motifs and motifs | spaced
+
+
+def check(counts, motifs=None, yarns=None, variation=1, bands=(), without=(), spaces=()):
     """Checks the yoke, or if nothing fits then each one that's offered, and says which it was."""
     chest, neck, depth, max_run = counts
     options = f"--chest {chest} --neck {neck} --depth {depth} --max-run {max_run}".split()
     options += ["--variation", str(variation)]
     options += [f"--band={band}" for band in bands] + [f"--without={name}" for name in without]
+    options += [f"--space={name}={space}" for name, space in spaces]
     if yarns:
         options += ["--main", yarns[0], *(f"--contrast={yarn}" for yarn in yarns[1:])]
     if motifs:
@@ -221,16 +228,16 @@ def check(counts, motifs=None, yarns=None, variation=1, bands=(), without=()):
         offers = re.findall(r"^  --chest.*", run.stderr, re.MULTILINE)
         for offer in offers:
             offered = tuple(map(int, offer.split()[1::2]))
-            assert check(offered, motifs, yarns, variation, bands, without) == "made"
+            assert check(offered, motifs, yarns, variation, bands, without, spaces) == "made"
         more = ["...", *(word for band in bands if band != "..." for word in (band, "..."))]
         is_looser = bool(bands) and more != bands
-        would_fit = is_looser and check(counts, motifs, yarns, variation, more, without) == "made"
-        assert run.stderr.endswith(MORE_BANDS) == would_fit, options
+        with_more = is_looser and check(counts, motifs, yarns, variation, more, without, spaces)
+        assert run.stderr.endswith(MORE_BANDS) == (with_more == "made"), options
         return "offered" if offers else "refused"
 
     try:
         assert run.returncode == 0, run.stderr
-        check_outputs(run.stdout, counts, motifs, yarns or DEFAULT_YARNS)
+        check_outputs(run.stdout, counts, redrawn(motifs, spaces), yarns or DEFAULT_YARNS)
         check_order(run.stdout, bands or ["..."], without)
     except Exception:
         print("The job was", *options, motifs)
@@ -301,6 +308,16 @@ def check_random_bands(rng):
     return check(counts, motifs, None, rng.randint(1, 99), bands, without)
 
 
+def check_random_spaces(rng):
+    neck = rng.randint(16, 160)
+    counts = (neck + rng.randint(0, 2 * neck), neck, rng.randint(5, 50), rng.randint(2, 20))
+    motifs = {f"motif={at}": random_motif(rng) for at in range(rng.randint(2, 5))}
+    names = list(motifs)
+    spaces = [(name, rng.randint(0, 12)) for name in rng.sample(names, len(names) - 1)]
+    bands = rng.choice([[], ["...", rng.choice(names), "..."]])
+    return check(counts, motifs, None, rng.randint(1, 99), bands, spaces=spaces)
+
+
 def check_spellings(rng):
     """The same few yarns recur under several spellings, often more of them than there are bands."""
     yarns = ["#fffff0", *rng.choices(list(SPELLINGS), k=rng.randint(1, 7))]
@@ -328,10 +345,14 @@ assert "knit in CC151" in ElementTree.parse("chart.svg").getroot().itertext()
 # The largest yoke that the command takes.
 assert check((2000, 100, 500, 5)) == "made"
 assert check((2000, 100, 500, 5), bands=["pines", "...", "hearts", "..."]) == "made"
+assert check((2000, 100, 500, 18), AWKWARD, bands=["spot", "..."], spaces=[("spot", 12)]) == "made"
 
 outcomes = [check_random(random.Random(seed)) for seed in range(200)]
 assert outcomes.count("made") >= 100 and outcomes.count("offered") >= 20, outcomes
 assert all(check_spellings(random.Random(seed)) == "made" for seed in range(100))
 
 outcomes = [check_random_bands(random.Random(seed)) for seed in range(100)]
+assert outcomes.count("made") >= 30 and outcomes.count("offered") >= 30, outcomes
+
+outcomes = [check_random_spaces(random.Random(seed)) for seed in range(100)]
 assert outcomes.count("made") >= 30 and outcomes.count("offered") >= 30, outcomes

@@ -24,27 +24,37 @@ JOBS = [
 # With only a few large motifs for the open places, many counts nearly fit.
 SMALL = "seeds checks ladder pickets crosses zigzag chain teeth buds waves hearts peaks birds"
 
+# Spacing gives the motifs more sizes and more lengths of run, and the offers try each of those.
+SPACES = """
+    seeds=8 checks=6 ladder=1 pickets=11 crosses=7 zigzag=12 chain=12 teeth=8 buds=12 hearts=12
+    lozenges=11 peaks=8 tulips=4 birds=10 diamonds=9 pines=7 feathers=10 snowflakes=10 roses=8
+"""
+
 
 def seconds_used():
     return os.times().children_user + os.times().children_system
 
 
-def run(counts, bands, without):
+def run(counts, bands, without, spaces):
     options = [*counts.split(), *(f"--band={band}" for band in bands.split())]
     options += [f"--without={name}" for name in without.split() if name not in bands.split()]
+    options += [f"--space={space}" for space in spaces.split()]
     before = seconds_used()
     outcome = subprocess.run([os.environ["PROGRAM"], *options], capture_output=True, text=True)
     assert seconds_used() - before < 10, options
     return outcome
 
 
-def check(counts, bands, without):
-    outcome = run("--chest {} --neck {} --depth {} --max-run {}".format(*counts), bands, without)
+def check(counts, bands, without, spaces=""):
+    asked = "--chest {} --neck {} --depth {} --max-run {}".format(*counts)
+    outcome = run(asked, bands, without, spaces)
     for offer in re.findall(r"^  --chest.*", outcome.stderr, re.MULTILINE):
-        assert run(offer, bands, without).returncode == 0, (offer, bands, without)
+        assert run(offer, bands, without, spaces).returncode == 0, (offer, bands, without, spaces)
     return outcome.returncode
 
 
 for exit_code, counts, bands in JOBS:
     assert check(counts, bands, "") == exit_code, (counts, bands)
 assert check((460, 14, 17, 6), "... . . lozenges . ... . ... . .", SMALL) == 1
+assert check((459, 24, 62, 1), ". . .", "", SPACES) == 1
+assert check((453, 158, 24, 30), "... crosses . checks ... roses tulips . ... .", "", SPACES) == 1
