@@ -72,11 +72,23 @@ pub fn design(
   claim if result is some(yoke) { yoke.request == request }
   claim if result is some(yoke) { plan.is_followed_by(bands_in(yoke.sections)) }
 
-  // Every band is one of the knitter's own motifs, stitch for stitch.
+  // Every band is one of the knitter's own motifs as she spaced it, stitch for stitch.
   claim if result is some(yoke) {
     every section in yoke.sections {
       if section is :band(band) {
         any motif in collection { is_turn_of(band.motif, motif) }
+      }
+    }
+  }
+
+  // So no band goes without its space, has it twice or gets another's.
+  claim if result is some(yoke) {
+    every section in yoke.sections {
+      if section is :band(band) {
+        any motif in originals {
+          motif.name == band.motif.name
+            and band.motif.width() == motif.width() + (spacing.by_name.get(motif.name) else 0)
+        }
       }
     }
   }

@@ -22,9 +22,23 @@ pub fn Motif.width(self) -> Width { @rows[0].size }
 
 pub fn Motif.height(self) -> Int { @rows.size }
 
+// Whether `spaced` is the same motif, with `space` stitches of the main color after every row.
+pub spec fn is_spaced_by(spaced: Motif, motif: Motif, space: Int) -> Bool {
+  spaced.name == motif.name
+    and spaced.rows.size == motif.rows.size
+    and spaced.width() == motif.width() + space
+    and every number, row in spaced.rows {
+      every at, yarn in row {
+        if at < motif.width() { yarn == motif.rows[number][at] } else { yarn is :main }
+      }
+    }
+}
+
 // The stitches go at the left edge of the chart, which is the last to be knitted.
 pub fn Motif.spaced(self, space: Space) -> Motif {
   require @width() + space <= max_width
+  claim is_spaced_by(result, self, space)
+  claim if space == 0 { result == self }
 
   Motif { name: @name, rows: @rows.map(row => row + List.filled(space, Yarn.main)) }
 }

@@ -1,5 +1,5 @@
 // Which motifs the knitter wants more room between, and how much.
-import ./motif { Motif, Space }
+import ./motif { Motif, Space, is_spaced_by }
 
 pub data Spacing { by_name: Map<Text, Space> }
 
@@ -24,5 +24,14 @@ pub fn Spacing.parse(words: [Text], collection: [Motif]) -> Spacing {
 }
 
 pub fn Spacing.applied_to(self, collection: [Motif]) -> List<Motif> {
+  // A motif gets exactly the stitches that were given for it, and no other changes or is lost.
+  claim result.size == collection.size
+  claim every at, motif in collection {
+    match @by_name.get(motif.name) {
+      some(space) => is_spaced_by(result[at], motif, space)
+      none => result[at] == motif
+    }
+  }
+
   collection.map(motif => motif.spaced(@by_name.get(motif.name) else 0))
 }
