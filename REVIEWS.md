@@ -23,7 +23,7 @@ One small bug, about time. I found no wrong count, panic or lost file.
       --space 'noughts and crosses=7'
 
 - Right answer: one within ten seconds, which README.md promises for the built-in motifs, up to 460 stitches, 85 rounds and twelve `--band`s.
-- What it did: it refused, with no offers, after 10.7 to 11.7 s of processor time in three runs on an idle machine, as built by `stet build`.
+- What it did: it refused, with no offers, after 9.9 to 12.1 s of processor time on an idle machine, as built by `stet build`. Eleven of twelve runs took over ten seconds.
 - The miss is narrow, and it took a search to find. But three searches from other starts reached 6 to 10 s with all cores busy, so there may be slower jobs. All of the slow ones space nearly every motif. No random job took over 3 s.
 
 ### For the owner to decide
