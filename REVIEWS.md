@@ -1,5 +1,31 @@
 # Reviews
 
+## 2027-01-08, a second look after `--space`
+I found no new bug. The code hasn't changed, so the bug and the two questions in the review below are still open.
+
+### What I tried
+- 600 random jobs, each run in about fifteen ways that should agree: lists that mean the same, `--space` against a redrawn chart, `--space` by 0 or of a motif that's ruled out, naming the bands that it chose and then opening some of their places, and the hint about more bands against really adding them.
+- 64 yokes, each knitted again in seven other sizes with all its bands named. A separate model agreed on all 448: whether they fit, that the offers work, that the offered counts and depth are the nearest, and that no offer is missing where NOTES.md promises one.
+- Collections of up to 1,000 motifs, and 600 random jobs with up to 30 `--band`s and 2,000 stitches. None panicked. The slowest took 20 s, and the slowest of the random jobs up to 700 stitches took 8 s.
+- 300 saves with a full disk, a disk error, a kill or Ctrl-C at one chosen system call, and 25 times sixteen runs at once in one folder. No drawing was cut short, no two disagreed, and the next save always cleared the drafts.
+- A folder, a pipe, a hard link or a dangling link in a drawing's place, a file of my own named `.yoke-turn`, a drawing piped in as the collection, and closed standard streams. I couldn't try files that I may not write, since I ran as root.
+- One red in eight spellings, other encodings and line endings, and the ways of giving options and paths.
+- The drawings in Chromium: a lopsided motif faces the same way in both, and the labels of 40 charts of built-in motifs stay on the page in two fonts.
+
+### For the owner to decide
+**1. Should my own bands get an offer when both the stitches and the depth have to change?** README.md says to knit a yoke in another size by naming all its bands, and that "if your bands don't fit, you're offered counts that work with them". These are the bands of `--chest 288 --neck 96 --depth 56 --max-run 5 --variation 5`, in a child's size:
+
+    tmp/main --chest 176 --neck 72 --depth 34 --max-run 5 \
+      --band 'noughts and crosses' --band checks --band snowflakes --band seeds \
+      --band lozenges --band waves --band peaks --band buds
+
+It's refused with no counts to try, though `--chest 180 --neck 72 --depth 47` works. The advice is "Narrower or shorter motifs fit more easily", and doesn't say that these bands need at least 46 rounds. Of the 327 refusals in other sizes, 48 had no offer, all at least three of my eight sizes away from their own. I don't count it as a bug, since NOTES.md says that there may be none. But it isn't only for one or two large motifs, as in question 2 below. So either README.md's sentence should allow for it, or the offers should go further.
+
+### Blemishes, too small to count
+- `--chest 172 --neck 46 --depth 31 --max-run 3 --band pines` ends with "Every motif was left out.", which is true only of the motifs that were named.
+- A name that's written from right to left draws the count away from its word in the chart. A band of `כוכב` shows as the count, a colon, the name, and then `repeats of 2 = 98 sts`.
+- A name of 74 characters, half of them `m` or `w`, pushed its label's yarn off the chart's edge.
+
 ## 2027-01-08, after `--space`
 One small bug, about time. I found no wrong count, panic or lost file.
 
