@@ -1,9 +1,10 @@
+import random
 import ./collection
 import ./design
 import ./model { Job }
 import ./plan { any_bands }
 import ./request { Request }
-import ./samples { small_yoke }
+import ./samples { drawn, small_yoke }
 
 test "a small yoke in words" {
   expect pattern(small_yoke(), Palette()) == """
@@ -78,6 +79,38 @@ fn knit(request: Request, text: Str) {
   }
 
   expect knitted == request.depth and needle == request.neck
+  for band in text.replace("\n           ", " ").split_text("\n\n") {
+    if not band.starts_with("Band ") { continue }
+    for yarn in "MC".bytes { carry(yarn, band.lines()[1..], request.max_run) }
+  }
+}
+
+// Follows one yarn through a band, a stitch at a time. It's never carried too far, and it's only
+// caught where it would have been. In a round that doesn't knit it, it waits at the center back.
+fn carry(yarn: u8, lines: [Str], max_run: Int) {
+  var since_knitted = 0, since_held = 0, is_caught = false
+  for line in lines {
+    (_, some(words)) = line.cut(':') else {
+      if line.starts_with("Catch {Char(yarn)}") { is_caught = true }
+      continue
+    }
+
+    (_, made) = knit_round(words.trim())
+    if made.has(yarn) {
+      for at, stitch in made.bytes {
+        if stitch == yarn {
+          expect is_caught == (since_knitted > max_run)
+          is_caught = false
+        }
+
+        since_knitted = if stitch == yarn { 0 } else { since_knitted + 1 }
+        since_held = if stitch == yarn or (at == 0 and is_caught) { 0 } else { since_held + 1 }
+        expect since_held <= max_run
+      }
+    }
+
+    expect not is_caught
+  }
 }
 
 fn overlong_run(request: Request, letter: Str) -> Text { letter.repeat(request.max_run + 1) }
@@ -91,5 +124,31 @@ test "following the words knits a sweater" {
   (chest, neck, depth) = each((288, 96, 56), (293, 97, 51), (160, 72, 30))
   request = Request { chest, neck, depth, max_run: each(2, 3, 5) }
   yoke = design.design(request, collection.built_in, any_bands, 1) else panic("no stack fits")
+  knit(request, pattern(yoke, Palette()))
+}
+
+test "following the words knits any motif, with the shortest run that allows it" (seed: Int) {
+  var rng = random.new(seed)
+  width = 2 + rng.below(8)
+
+  // Some rows are all one color.
+  chart = List
+    .filled_by(2 + rng.below(8), _ => {
+      share = rng.below(5)
+      List.filled_by(width, _ => if rng.below(4) < share { "#" } else { "." }).join("")
+    })
+    .join(" ")
+
+  if not (chart.has('#') and chart.has('.')) { return }
+  motif = drawn("mine", chart)
+  stitches = 4 * width
+  request = Request {
+    chest: stitches,
+    neck: stitches,
+    depth: 2 * motif.height() + 3,
+    max_run: max(motif.longest_run(), 1),
+  }
+
+  yoke = design.design(request, [motif], any_bands, 1) else panic("no stack fits")
   knit(request, pattern(yoke, Palette()))
 }

@@ -56,7 +56,7 @@ def written_rounds(pattern, letters):
     """Returns the rounds, and each band's label with the numbers of its rounds."""
     rounds, bands = [], []
     for paragraph in re.sub(r"\n +", " ", pattern).split("\n\n")[1:]:
-        lines = paragraph.splitlines()
+        lines = [line for line in paragraph.splitlines() if not line.startswith("Catch ")]
         if heading := re.fullmatch(rf"Band {len(bands) + 1}, (.*)", lines[0]):
             del lines[0]
             bands.append((heading[1], range(len(rounds) + 1, len(rounds) + len(lines) + 1)))
@@ -195,6 +195,26 @@ def check_yarns(listed, given, rounds, bands):
     assert listed == [("MC", main), *zip(names, first_typed.values())], listed
 
 
+def needed_catches(rounds, bands, letters, max_run):
+    """Returns the sentence for each float from one round into a later one that's too long."""
+    catches = []
+    for (_, numbers), (name, letter) in itertools.product(bands, letters.items()):
+        knitted = [number for number in numbers if letter in rounds[number - 1]]
+        for earlier, later in itertools.pairwise(knitted):
+            if rounds[earlier - 1][::-1].index(letter) + rounds[later - 1].index(letter) > max_run:
+                catches.append((later, f"Catch {name} behind the first stitch of round {later}."))
+    return sorted(catches)
+
+
+def check_catches(pattern, chart, catches):
+    """Each is just above its round in the words, and the chart's notes have the same in order."""
+    written = re.findall(r"^(Catch .*)\nRound (\d+):", pattern, re.MULTILINE)
+    assert [(int(number), sentence) for sentence, number in written] == catches
+    assert pattern.count("Catch ") == len(catches)
+    notes = [element.text for element in chart.iter(SVG + "text") if "Catch " in element.text]
+    assert notes == [sentence for _, sentence in catches]
+
+
 def check_order(pattern, bands, without):
     """The bands are the listed ones, with others only in the open places, and none is ruled out."""
     names = re.findall(r"^Band \d+, (.*): ", pattern, re.MULTILINE)
@@ -274,6 +294,7 @@ def check_outputs(pattern, counts, motifs, yarns):
         knitted = "".join(rounds[number - 1] for number in numbers)
         [name] = [name for name, _ in listed[1:] if by_name[name] in knitted]
         assert charted == (label if name == "CC" else f"{label}, in {name}", numbers)
+    check_catches(pattern, chart, needed_catches(rounds, bands, by_name, max_run))
     check_key(chart, listed)
     assert pictured_rounds(picture, letters) == [stitches.replace("D", "M") for stitches in rounds]
     for svg in chart, picture:
