@@ -7,7 +7,7 @@ None.
 1. No motif is ever cut short: each band's repeat divides its stitches exactly, and the bands line up in every wedge.
 2. I start with my chest count, knit as many rounds as I asked for, and end with exactly my neck count.
 3. I never decrease inside a band, and a decrease round uses up exactly the stitches on my needle.
-4. I never carry a yarn behind more stitches than I allowed, even where one repeat meets the next.
+4. Within a band, I never carry a yarn behind more stitches than I allowed without knitting or catching it, even where one repeat meets the next, or from one round into another.
 5. I'm told that nothing fits only when nothing does, and any counts that I'm offered work.
 6. The picture, the chart and the written rounds all show the same yoke.
 7. The words alone tell me the yarn for every stitch, and it's the one that the picture and the chart show.
@@ -15,12 +15,14 @@ None.
 9. The bands that I knit are the ones that I listed, in my order, with others only in the places that I left open, and none that I ruled out.
 10. I'm told that my bands don't fit only when they can't, and any counts that I'm offered work with them.
 11. Every band of a motif that I spaced has exactly the stitches that I added between its repeats, and no other motif changes.
+12. I'm told to catch a yarn only where it would float too far, and the words and the chart agree on where.
 
 ## Other rules that a user would notice
 - The depth is in rounds. The chest count is all the stitches at the base of the yoke, body and sleeves together.
 - The bands line up when the yoke divides into four or more equal wedges, and every band has a whole number of repeats in each.
 - To fit, a stack's bands also have to stay near a shoulder's curve, with one to four plain rounds around each.
 - A motif's row that's all one color isn't an overlong run. It's knitted with one yarn, like the plain rounds, so nothing floats behind it. Only rows with both colors are measured.
+- A long float from one round into another doesn't leave a motif out. Take two rounds of one band that knit a yarn, main or contrast, with none between that does. If the stitches after its last in the earlier round and those before its first in the later come to more than `--max-run`, a line such as `Catch CC1 behind the first stitch of round 27.` stands just above the later round. Each band starts afresh. The chart's notes have the same sentences, in the order of the rounds, so they come between the notes for odd stitches at the two ends.
 - The yoke is knitted from the chest up, with k2tog as the only decrease. It never increases, so a neck that's larger than the chest is refused.
 - Among the stacks that fit, the choice favors a close fit, narrow wedges, no odd stitches, two plain rounds between bands, tall and short motifs in turn, and no motif twice. It's a good stack, and not always the best one. The same input always gives the same stack.
 - `--band` lists the whole stack from the chest up: a name is one band of that motif, `.` is one band of the program's choosing, and `...` is any number of them, or none. No band uses a motif that's in `--without`. Every rule of when a stack fits holds for my bands too, so if I name a motif with an overlong run, nothing fits.

@@ -44,6 +44,10 @@ pub fn draw(yoke: Yoke, palette: Palette) -> Text {
         squares.push(grid.uncharted_row(round, round.stitches().ceil_div(yoke.wedges)))
         notes.push("Round {round.number}, once around: {written.plain_words(round)}.")
       }
+
+      if round.caught is some(yarn) {
+        notes.push(written.catch_words(round, yarn, name_of(contrast, yarns)))
+      }
     }
 
     var label = label_for(part, yoke.wedges)

@@ -1,4 +1,5 @@
 // A yoke stitch by stitch. The written pattern, the chart and the picture all read these rounds.
+import ./floats
 import ./motif { Row, Yarn, floats_past }
 import ./request { Request, Stitches }
 import ./shaping { is_gentle }
@@ -7,13 +8,13 @@ import ./yoke { Band, Plain, Section, Yoke, is_knittable, is_spacer, rounds_belo
 // A k2tog is in the main color.
 pub type Stitch = main | contrast | k2tog
 
-// A round is its `repeat`, knitted `times` over.
-pub data Round { number: Int, repeat: List<Stitch>, times: Int }
+// A round is its `repeat`, knitted `times` over. A yarn may be caught behind its first stitch.
+pub data Round { number: Int, repeat: List<Stitch>, times: Int, caught: Yarn? }
 
 // One plain round, or all the rounds of a band. Bands are numbered from 1, at the chest.
 pub type Part = plain(Round) | band(number: Int, band: Band, rounds: List<Round>)
 
-pub spec fn yarn_of(stitch: Stitch) -> Yarn {
+pub fn yarn_of(stitch: Stitch) -> Yarn {
   if stitch is :contrast { :contrast } else { :main }
 }
 
@@ -167,7 +168,7 @@ pub fn parts(yoke: Yoke) -> List<Part> {
       :band(band) => {
         bands += 1
         proof repeats_are_whole(band, yoke.wedges, yoke.request.max_run)
-        parts.push(:band(bands, band, band_rounds(number, band)))
+        parts.push(:band(bands, band, band_rounds(number, band, yoke.request.max_run)))
       }
     }
 
@@ -192,10 +193,10 @@ fn plain_round(number: Int, plain: Plain) -> Round {
     repeat[..made].sum(stitch => takes(stitch)) == steps[..made].sum(step => step.uses)
   }
 
-  Round { number, repeat, times }
+  Round { number, repeat, times, caught: none }
 }
 
-fn band_rounds(first: Int, band: Band) -> List<Round> {
+fn band_rounds(first: Int, band: Band, max_run: Int) -> List<Round> {
   claim result.size == band.motif.rows.size
   claim every up, round in result {
     round.number == first + up
@@ -204,15 +205,18 @@ fn band_rounds(first: Int, band: Band) -> List<Round> {
   }
 
   rows = band.motif.rows
-  List.filled_by(rows.size, at => band_round(first + at, rows[at], band.repeats()))
+  List.filled_by(rows.size, at => {
+    caught = floats.yarn_to_catch(rows[..at], rows[at], max_run)
+    band_round(first + at, rows[at], band.repeats(), caught)
+  })
 }
 
-fn band_round(number: Int, row: Row, times: Int) -> Round {
+fn band_round(number: Int, row: Row, times: Int, caught: Yarn?) -> Round {
   claim result.number == number and result.times == times
   claim knits_row(result, row, row.size * times)
 
   repeat = row.map(yarn => if yarn is :contrast { Stitch.contrast } else { Stitch.main })
-  Round { number, repeat, times }
+  Round { number, repeat, times, caught }
 }
 
 proof fn repeats_are_whole(band: Band, wedges: Stitches, max_run: Int) {

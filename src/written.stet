@@ -1,7 +1,8 @@
 // The pattern in words, a round at a time.
 import unicode/wrapping
+import ./motif { Yarn }
 import ./palette { Palette, name_of }
-import ./rounds { Round, Stitch }
+import ./rounds { Round, yarn_of }
 import ./yoke { Band, Yoke }
 
 const page_width = 80
@@ -31,7 +32,10 @@ pub fn pattern(yoke: Yoke, palette: Palette) -> Text {
       :band(number, band, band_rounds) => {
         text.add("Band {number}, {band.motif.name}: {band_counts(band)}\n")
         contrast = name_of(palette.contrast(number), yarns)
-        for round in band_rounds { text.add(line(round, band_words(round, contrast))) }
+        for round in band_rounds {
+          if round.caught is some(yarn) { text.add("{catch_words(round, yarn, contrast)}\n") }
+          text.add(line(round, band_words(round, contrast)))
+        }
       }
     }
   }
@@ -55,14 +59,18 @@ pub fn plain_words(round: Round) -> Text {
 }
 
 fn band_words(round: Round, contrast: Str) -> Text {
-  runs =
-    round.repeat.chunks_by(stitch => stitch).map(run => (run.size, yarn_name(run[0], contrast)))
+  yarns = round.repeat.map(stitch => yarn_of(stitch))
+  runs = yarns.chunks_by(yarn => yarn).map(run => (run.size, yarn_name(run[0], contrast)))
   if runs is [(_, yarn)] { return "k{round.stitches()} {yarn}" }
   repeated(runs.map(((count, yarn)) => "k{count} {yarn}"), round.times)
 }
 
-fn yarn_name(stitch: Stitch, contrast: Str) -> Text {
-  if stitch is :contrast { contrast } else { "MC" }
+pub fn catch_words(round: Round, yarn: Yarn, contrast: Str) -> Text {
+  "Catch {yarn_name(yarn, contrast)} behind the first stitch of round {round.number}."
+}
+
+fn yarn_name(yarn: Yarn, contrast: Str) -> Text {
+  if yarn is :contrast { contrast } else { "MC" }
 }
 
 fn repeated(steps: [Text], times: Int) -> Text {
