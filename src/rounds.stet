@@ -1,5 +1,5 @@
 // A yoke stitch by stitch. The written pattern, the chart and the picture all read these rounds.
-import ./floats
+import ./floats { is_long_float, is_well_caught }
 import ./motif { Row, Yarn, floats_past }
 import ./request { Request, Stitches }
 import ./shaping { is_gentle }
@@ -38,6 +38,7 @@ pub spec fn knits_plain(round: Round, plain: Plain) -> Bool {
     and made_by(round) == plain.after
     and not round.repeat.has(:contrast)
     and is_evenly_spread(round.repeat)
+    and round.caught is none
 }
 
 // All along the repeat, the decreases so far are within half of one of an even share.
@@ -158,6 +159,11 @@ pub fn parts(yoke: Yoke) -> List<Part> {
   claim all_rounds(result).size == yoke.request.depth
   claim on_the_needle(all_rounds(result), yoke.request) == yoke.request.neck
 
+  // Within a band she never carries a yarn too far, and only catches one where she otherwise would.
+  claim every part in result {
+    if part is :band(_, _, rounds) { is_well_caught(rounds, yoke.request.max_run) }
+  }
+
   var parts = List<Part>(), number = 1, bands = 0
   for index, section in yoke.sections {
     invariant parts.size == index and number == rounds_below(yoke.sections, index) + 1
@@ -196,7 +202,10 @@ fn plain_round(number: Int, plain: Plain) -> Round {
   Round { number, repeat, times, caught: none }
 }
 
-fn band_rounds(first: Int, band: Band, max_run: Int) -> List<Round> {
+fn band_rounds(first: Int, band: Band, max_run: Stitches) -> List<Round> {
+  proved require band.repeats() > 0
+    and every row in band.motif.rows { not floats_past(row, max_run) }
+  claim is_well_caught(result, max_run)
   claim result.size == band.motif.rows.size
   claim every up, round in result {
     round.number == first + up
@@ -205,14 +214,17 @@ fn band_rounds(first: Int, band: Band, max_run: Int) -> List<Round> {
   }
 
   rows = band.motif.rows
-  List.filled_by(rows.size, at => {
+  rounds = List.filled_by(rows.size, at => {
     caught = floats.yarn_to_catch(rows[..at], rows[at], max_run)
     band_round(first + at, rows[at], band.repeats(), caught)
   })
+
+  proof floats.catches_suffice(rounds, rows, max_run)
+  rounds
 }
 
 fn band_round(number: Int, row: Row, times: Int, caught: Yarn?) -> Round {
-  claim result.number == number and result.times == times
+  claim result.number == number and result.times == times and result.caught == caught
   claim knits_row(result, row, row.size * times)
 
   repeat = row.map(yarn => if yarn is :contrast { Stitch.contrast } else { Stitch.main })
