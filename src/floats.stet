@@ -2,9 +2,9 @@
 // row that doesn't knit a yarn doesn't carry it either, so the yarn waits there for one that does.
 part proofs/floats
 
-import ./motif { Row, Yarn, floats_past, is_run }
+import ./motif { Row, Yarn, floats_past }
 import ./request { Stitches }
-import ./rounds { Round, knits_row, made_by, yarn_of }
+import ./rounds { Round, made_by, yarn_of }
 
 // How many stitches a yarn hangs behind, `made` stitches into a round, if it began behind `before`.
 spec fn hanging(round: Round, yarn: Yarn, before: Int, made: Int) -> Int {
@@ -63,8 +63,6 @@ pub fn yarn_to_catch(below: [Row], row: Row, max_run: Stitches) -> Yarn? {
     and every other in below { not floats_past(other, max_run) }
   claim is_long_float(result, below, row, max_run)
 
-  proof ends_are_short(row, :main, max_run)
-  proof ends_are_short(row, :contrast, max_run)
   proof last_end_is_short(below, :main, max_run)
   proof last_end_is_short(below, :contrast, max_run)
 

@@ -8,13 +8,9 @@ proof fn stretch_is_short(row: [Yarn], yarn: Yarn, from: Int, to: Int, max_run: 
 
   if to - from > max_run {
     start = from % row.size
-    prove row[start] != yarn
     prove every at in start..start + max_run + 1 { row[at % row.size] == row[start] } by {
       prove (from + at - start) % row.size == at % row.size
-      prove row[(from + at - start) % row.size] != yarn
     }
-
-    prove is_run(row, start, max_run + 1)
   }
 }
 
@@ -94,15 +90,7 @@ proof fn round_is_followed(round: Round, row: [Yarn], yarn: Yarn, before: Int, m
     prove every made in 0..=first {
       hanging(round, yarn, before, made)
         == if made > 0 and round.caught == yarn { made - 1 } else { before + made }
-    } by {
-      hangs_from(round, row, yarn, before, first, made)
     }
-
-    hangs_from(round, row, yarn, before, first, first)
-    prove first <= made_by(round)
-  } else {
-    prove not round.repeat.any(stitch => yarn_of(stitch) == yarn)
-    prove every made in 0..=made_by(round) { hanging(round, yarn, before, made) == before }
   }
 }
 
@@ -122,14 +110,8 @@ proof fn round_leaves(round: Round, row: [Yarn], yarn: Yarn, before: Int) {
 
   if row.find(yarn) is some(first) and row.find_last_where(stitch => stitch == yarn) is some(last) {
     made = made_by(round)
-    prove made >= row.size
     hangs_from(round, row, yarn, before, first, made)
     last_repeat(row.size, round.times, made - row.size + last)
-    behind = hanging(round, yarn, before, made)
-    prove behind <= row.size - 1 - last
-    last_repeat(row.size, round.times, made - behind - 1)
-  } else {
-    prove not round.repeat.any(stitch => yarn_of(stitch) == yarn)
   }
 }
 
@@ -168,7 +150,8 @@ pub proof fn catches_suffice(rounds: [Round], rows: [Row], max_run: Int) {
     }
   } by {
     rounds_leave(rounds[..up], rows[..up], yarn)
-    last_end_is_short(rows[..up], yarn, max_run)
+
+    // The round is followed once as it's written, and once without its catch.
     round_is_followed(round, rows[up], yarn, after_last(rows[..up], yarn), max_run)
     round_is_followed(
       Round { ..round, caught: none },
