@@ -467,6 +467,37 @@ test "bands that are too tall are offered more rounds" with scenarios {
   })
 }
 
+test "I'm told how many rounds my bands need, even with no offer" with scenarios {
+  set_time_limit(120s)
+  with_tool(() => {
+    job = "--chest 176 --neck 72 --depth 34 --max-run 5"
+    bands = "--band 'noughts and crosses' --band checks --band snowflakes --band seeds"
+      + " --band lozenges --band waves --band peaks --band buds"
+    stderr = """
+      No stack of your bands fits {job}.
+      Nor do any counts within 12 stitches and rounds of those, in all.
+      Narrower or shorter motifs fit more easily.
+      Your bands need at least 46 rounds.
+
+      """
+    expect run_command("{job} {bands}") == CommandResult { exit_code: 1, stderr }
+  })
+}
+
+test "a dot needs the rounds of the shortest motif that I didn't rule out" with scenarios {
+  with_tool(() => {
+    bands = "--band pines --band ... --band . --band . --band hearts --without seeds"
+    outcome = run_command("--chest 96 --neck 72 --depth 20 --max-run 5 {bands}")
+    expect outcome.exit_code == 1 and outcome.stdout == ""
+    expect outcome.stderr.contains("These work:")
+    expect outcome.stderr.ends_with("\nYour bands need at least 22 rounds.\n")
+
+    // The spot is left out for its run, but it's still the shortest.
+    expect run_command("mine.txt --chest 24 --neck 24 --depth 2 --max-run 3 --band .").stderr
+      .ends_with("\nYour bands need at least 3 rounds.\n")
+  })
+}
+
 test "I'm told when my counts would fit with more bands, and only then" with scenarios {
   set_time_limit(120s)
   with_tool(() => {
