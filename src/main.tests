@@ -1,6 +1,9 @@
 // These tests run the real main on a simulated machine.
 import file_trees
+import random
 import server/scenarios { CommandResult, read_file, run_command, write_file }
+import ./model
+import ./samples { drawn }
 
 const sweater = "--chest 288 --neck 96 --depth 56 --max-run 5"
 
@@ -495,6 +498,59 @@ test "a dot needs the rounds of the shortest motif that I didn't rule out" with 
     // The spot is left out for its run, but it's still the shortest.
     expect run_command("mine.txt --chest 24 --neck 24 --depth 2 --max-run 3 --band .").stderr
       .ends_with("\nYour bands need at least 3 rounds.\n")
+  })
+}
+
+// A small job with a list of bands, whose depth is within two rounds of what they need.
+data Listed { request: Request, motifs: List<Motif>, plan: Plan }
+
+fn listed(seed: Int) -> Listed {
+  var rng = random.new(seed)
+  motifs = List.filled_by(2 + rng.below(2), at => {
+    drawn("m{at}", "#{".".repeat(1 + rng.below(4))} ".repeat(1 + rng.below(6)))
+  })
+
+  plan = model.random_plan(motifs, seed)
+  depth = max(model.rounds_needed(motifs, plan) - 2 + rng.below(5), 1)
+  neck = 2 + rng.below(24)
+  request = Request { chest: neck + rng.below(12), neck, depth, max_run: 1 + rng.below(4) }
+  Listed { request, motifs, plan }
+}
+
+fn Listed.outcome(self) -> CommandResult {
+  write_file(
+    "m.txt",
+    @motifs.map(motif => "{motif.name}\n{model.chart(motif).join("\n")}").join("\n\n"),
+  )
+  bands = @plan.slots.map(slot => match slot {
+    :named(name) => "--band {name}"
+    :any_one => "--band ."
+    :any_number => "--band ..."
+  })
+
+  without = @plan.without.map(name => "--without {name}")
+  run_command("m.txt {as_options(@request)} {(bands + without).join(" ")}")
+}
+
+test "a refusal ends with the rounds that my bands need exactly when I gave fewer" with scenarios {
+  set_time_limit(120s)
+  with_tool(() => {
+    var told = 0, just_fitted = 0
+    for seed in 0..300 {
+      job = listed(seed)
+      outcome = job.outcome()
+      needed = model.rounds_needed(job.motifs, job.plan)
+      if job.plan.slots.any(slot => slot is not :any_number) and needed > job.request.depth {
+        expect outcome.exit_code == 1
+        expect outcome.stderr.ends_with("\nYour bands need at least {needed} rounds.\n")
+        told += 1
+      } else {
+        expect not outcome.stderr.contains("need at least")
+        if needed == job.request.depth and outcome.exit_code == 0 { just_fitted += 1 }
+      }
+    }
+
+    expect told > 50 and just_fitted > 3
   })
 }
 

@@ -16,13 +16,16 @@ pub fn is_near_the_curve(request: Request, round: Int, stitches: Int) -> Bool {
   0.9 * curve - 1e-9 <= F64(stitches) <= 1.25 * curve + 1e-9
 }
 
+// The lines of a motif's chart, from the top down.
+pub fn chart(motif: Motif) -> List<Text> {
+  motif.rows.reversed().map(row => {
+    row.reversed().map(yarn => if yarn is :main { "." } else { "#" }).join("")
+  })
+}
+
 // The motif that a knitter gets by redrawing its chart with more dots at the start of each line.
 pub fn redrawn(motif: Motif, dots: Int) -> Motif {
-  lines = motif.rows.reversed().map(row => {
-    ".".repeat(dots) + row.reversed().map(yarn => if yarn is :main { "." } else { "#" }).join("")
-  })
-
-  drawn(motif.name, lines.join(" "))
+  drawn(motif.name, chart(motif).map(line => ".".repeat(dots) + line).join(" "))
 }
 
 // The motifs that aren't ruled out, and have no overlong run in two repeats side by side.
@@ -105,6 +108,20 @@ fn fills(names: [Text], slots: [Slot]) -> Bool {
   }
 
   false
+}
+
+// A plain round to start with, and then each listed band with a plain round above it.
+pub fn rounds_needed(collection: [Motif], plan: Plan) -> Int {
+  var rounds = 1
+  for slot in plan.slots {
+    heights = collection
+      .filter(motif => slot == :named(motif.name) or slot is :any_one)
+      .filter(motif => not plan.without.has(motif.name))
+      .map(motif => motif.rows.size)
+    if heights.min() is some(height) { rounds += height + 1 }
+  }
+
+  rounds
 }
 
 // A list of up to five entries, and sometimes a motif that's ruled out.
