@@ -16,6 +16,7 @@ None.
 10. I'm told that my bands don't fit only when they can't, and any counts that I'm offered work with them.
 11. Every band of a motif that I spaced has exactly the stitches that I added between its repeats, and no other motif changes.
 12. I'm told to catch a yarn only where it would float too far, and the words and the chart agree on where.
+13. No yoke with my bands has fewer rounds than I'm told they need.
 
 ## Other rules that a user would notice
 - The depth is in rounds. The chest count is all the stitches at the base of the yoke, body and sleeves together.
@@ -37,8 +38,9 @@ None.
 - A symmetrical motif's repeat is turned to start on the mirror line nearest to its edge, so that the bands line up to within half a stitch. Other motifs start as they were drawn.
 - A motif needs both colors, and a name that no other has.
 - The offers are up to three pairs of chest and neck counts, within 24 stitches in all, and the nearest depth. If none of those is within 12 stitches and rounds in all, the nearest change of both that is within 12 is added. If there's still no offer, all three are changed by whole tenths, up to three. The shortest longer run that would work is offered too. If that leaves nothing, I get the offers for the shortest longer run that has any. There may still be none.
-- "Nearby" goes no further than those offers. So a collection of only one or two large motifs may get no offer, or only a depth that's far from the one asked for.
+- "Nearby" goes no further than those offers. So a collection of only one or two large motifs, or a list of bands in a much different size, may get no offer, or only a depth that's far from the one asked for.
 - With `--band` or `--without`, the refusal begins `No stack of your bands fits`, and the offers are the nearest that work with the same two options. It ends with `Your counts would fit with more bands: put --band ... around and between yours.` exactly when my own counts would fit that way.
+- A refusal ends with `Your bands need at least 46 rounds.`, or whatever the figure is, exactly when my list has a name or a `.` and that figure is more than `--depth`, with or without offers. It's the bands' heights, plus one plain round for each band, plus one. A `.` counts as the shortest motif that isn't in `--without`, whatever its runs, and `...` counts for nothing. That many rounds may still be too few.
 - The yarns are `cream (#f4ecdc)`, with `navy (#1f3a5f)` and `rust (#b0452b)`, unless others are given. The bands take the contrasts in turn, repeats included.
 - Two colors are one yarn if their red, green and blue are equal. It's given as I first typed it, except that a line break inside it becomes a space.
 - A contrast that's the same yarn as the main color is refused, even if it's a default, no stack fits or no band would reach it. No pattern is printed, and nothing is saved.

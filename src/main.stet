@@ -135,6 +135,8 @@ fn no_fit_message(options: Options, request: Request, motifs: [Motif], plan: Pla
     message += "\nYour counts would fit with more bands: put --band ... around and between yours."
   }
 
+  needed = plan.rounds_needed(motifs)
+  if needed > request.depth { message += "\nYour bands need at least {needed} rounds." }
   message
 }
 

@@ -465,7 +465,8 @@ test "bands that are too tall are offered more rounds" with scenarios {
     outcome = run_command("--chest 288 --neck 96 --depth 44 --max-run 5 {bands}")
     offered = "--chest 288 --neck 96 --depth 50 --max-run 5"
     expect outcome.exit_code == 1 and outcome.stdout == ""
-    expect outcome.stderr.ends_with("\n  {offered}\n") and read_file("yoke.svg") is none
+    expect outcome.stderr.ends_with("\n  {offered}\nYour bands need at least 50 rounds.\n")
+    expect read_file("yoke.svg") is none
     expect run_command("{offered} {bands}").exit_code == 0
   })
 }
@@ -512,8 +513,11 @@ fn listed(seed: Int) -> Listed {
 
   plan = model.random_plan(motifs, seed)
   depth = max(model.rounds_needed(motifs, plan) - 2 + rng.below(5), 1)
+
+  // Most of the motifs fit a tube of 48 stitches, and few fit other counts.
   neck = 2 + rng.below(24)
-  request = Request { chest: neck + rng.below(12), neck, depth, max_run: 1 + rng.below(4) }
+  counts = if rng.below(2) == 0 { (48, 48) } else { (neck + rng.below(12), neck) }
+  request = Request { chest: counts.0, neck: counts.1, depth, max_run: 1 + rng.below(4) }
   Listed { request, motifs, plan }
 }
 

@@ -2,6 +2,7 @@
 part proofs/plan
 
 import ./motif { Motif }
+import ./yoke { Yoke, bands_in, is_well_spaced, rounds_below }
 
 // One entry in her list of bands.
 pub type Slot = named(Text) | any_one | any_number
@@ -124,6 +125,50 @@ pub proof fn Plan.admits_only(self, bands: [Motif]) {
 
   halves_join(bands, [], @stages, @stages.size - 1)
   agree_from(bands, @slots, false, @stages, 0)
+}
+
+// The listed bands' heights, with a plain round below each and one at the top.
+pub fn Plan.rounds_needed(self, collection: [Motif]) -> Int {
+  // No yoke with the knitter's bands has fewer rounds.
+  claim every yoke: Yoke {
+    if @is_followed_by(bands_in(yoke.sections)) and are_from(bands_in(yoke.sections), collection) {
+      yoke.request.depth >= result
+    }
+  }
+
+  motifs = collection.filter(motif => not @without.has(motif.name))
+  needs = @slots.map(slot => slot.rounds_needed(motifs))
+  prove every yoke: Yoke {
+    if @is_followed_by(bands_in(yoke.sections)) and are_from(bands_in(yoke.sections), collection) {
+      yoke.request.depth > needs.sum()
+    }
+  } by {
+    needs_are_met(bands_in(yoke.sections), @slots, needs, motifs)
+    bands_take_rounds(yoke, yoke.sections.size)
+  }
+
+  needs.sum() + 1
+}
+
+// Whether each band has the name and the height of one of these motifs.
+spec fn are_from(bands: [Motif], motifs: [Motif]) -> Bool {
+  every band in bands {
+    any motif in motifs { motif.name == band.name and motif.height() == band.height() }
+  }
+}
+
+// The shortest band that could fill the slot, and its plain round.
+fn Slot.rounds_needed(self, motifs: [Motif]) -> Int {
+  claim is_a_need(result, self, motifs)
+
+  if self is :any_number { return 0 }
+  shortest = motifs.filter(motif => @takes(motif)).min_by(motif => motif.height())
+    else panic("Plan.parse leaves a motif for every slot")
+  shortest.height() + 1
+}
+
+fn Slot.takes(self, motif: Motif) -> Bool {
+  if self is :named(name) { motif.name == name } else { true }
 }
 
 // The same list, with `...` before, between and after its entries.

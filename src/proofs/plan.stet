@@ -68,3 +68,43 @@ proof fn halves_join(below: [Motif], above: [Motif], stages: [Stage], stage: Int
     halves_join(rest, [band] + above, stages, if stayed { stage } else { stage - 1 })
   }
 }
+
+// Whether any band that fills the slot takes at least `need` rounds, with its plain round.
+spec fn is_a_need(need: Int, slot: Slot, motifs: [Motif]) -> Bool {
+  if slot is :any_number { return need == 0 }
+  every motif in motifs {
+    if slot.takes(motif) { need <= motif.height() + 1 }
+  }
+}
+
+spec fn rounds_of(bands: [Motif]) -> Int { bands.sum(band => band.height() + 1) }
+
+proof fn needs_are_met(bands: [Motif], slots: [Slot], needs: [Int], motifs: [Motif]) {
+  require fills(bands, slots), are_from(bands, motifs), needs.size == slots.size
+  require every at, slot in slots { is_a_need(needs[at], slot, motifs) }
+  decreases bands.size + slots.size
+  claim needs.sum() <= rounds_of(bands)
+
+  if slots.size > 0 {
+    if slots[0] is not :any_number {
+      needs_are_met(bands[1..], slots[1..], needs[1..], motifs)
+    } else if fills(bands, slots[1..]) {
+      needs_are_met(bands, slots[1..], needs[1..], motifs)
+    } else {
+      needs_are_met(bands[1..], slots, needs, motifs)
+    }
+  }
+}
+
+// Every band has a plain round below it, and another above.
+proof fn bands_take_rounds(yoke: Yoke, count: Int) {
+  require 0 < count <= yoke.sections.size
+  decreases count
+  claim rounds_below(yoke.sections, count)
+    >= rounds_of(bands_in(yoke.sections[..count]))
+      + if yoke.sections[count - 1] is :plain(_) { 1 } else { 0 }
+
+  prove is_well_spaced(yoke.sections, count - 1, yoke.wedges)
+
+  if count > 1 { bands_take_rounds(yoke, count - 1) }
+}
