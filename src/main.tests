@@ -458,6 +458,26 @@ test "a motif with an overlong run is left out even if I name it" with scenarios
   })
 }
 
+test "I'm told that every motif was left out only if that's so" with scenarios {
+  set_time_limit(120s)
+  with_tool(() => {
+    job = "--chest 172 --neck 46 --depth 31 --max-run 3"
+    stderr = """
+      Left out pines: it has a run of 5 in one color.
+      No stack of your bands fits {job}.
+      Every motif that your bands could use was left out.
+
+      """
+    expect run_command("{job} --band pines") == CommandResult { exit_code: 1, stderr }
+
+    tiny = "--chest 1 --neck 1 --depth 1 --max-run 1"
+    expect run_command("mine.txt {tiny} --without checks").stderr
+      .ends_with("\nEvery motif that your bands could use was left out.\n")
+    write_file("m.txt", "spot\n...#...\n")
+    expect run_command("m.txt {tiny}").stderr.ends_with("\nEvery motif was left out.\n")
+  })
+}
+
 test "bands that are too tall are offered more rounds" with scenarios {
   set_time_limit(120s)
   with_tool(() => {
