@@ -3,6 +3,7 @@ import file_trees
 import random
 import server/scenarios { CommandResult, read_file, run_command, write_file }
 import ./model
+import ./plan { any_bands }
 import ./samples { drawn }
 
 const sweater = "--chest 288 --neck 96 --depth 56 --max-run 5"
@@ -575,6 +576,64 @@ test "a refusal ends with the rounds that my bands need exactly when I gave fewe
     }
 
     expect told > 50 and just_fitted > 3
+  })
+}
+
+// A line that isn't known here counts as untrue, so a new one has to be given its meaning.
+fn Listed.is_true(self, line: Str) -> Bool {
+  Listed { request, motifs, plan } = self
+  allowed = model.usable(motifs, any_bands, request.max_run)
+  numbers = line.words().filter_map(word => word.to_int())
+  if line.starts_with("Left out ") {
+    return motifs.any(motif => {
+      line == "Left out {motif.name}: it has a run of {motif.width() - 1} in one color."
+        and not allowed.has(motif)
+    })
+  }
+
+  if line.starts_with("  --chest") and numbers is [chest, neck, depth, max_run] {
+    return model.fits(Request { chest, neck, depth, max_run }, motifs, plan)
+  }
+
+  if line == "No stack of your bands fits {as_options(request)}." {
+    return not model.fits(request, motifs, plan)
+  }
+
+  if line.starts_with("Your bands need at least ") {
+    return numbers == [model.rounds_needed(motifs, plan)]
+  }
+
+  match line {
+    "These work:" | "Narrower or shorter motifs fit more easily." => true
+    "Nor do any counts within 12 stitches and rounds of those, in all." => true  // That's proved.
+    "Every motif was left out." => allowed.is_empty()
+    "Every motif that your bands could use was left out." => model.usable(
+      motifs, plan, request.max_run,
+    )
+      .all(motif => {
+        plan.slots.all(slot => slot is :named(name) and name != motif.name)
+      })
+    "Your counts would fit with more bands: put --band ... around and between yours." =>
+      model.fits(request, motifs, plan.with_more_bands())
+    else => false
+  }
+}
+
+test "every line of a refusal is true" with scenarios {
+  set_time_limit(120s)
+  with_tool(() => {
+    var all_left_out = 0
+    for seed in 0..300 {
+      // A yoke of a few stitches seldom has an offer, and so gets the other kinds of advice.
+      var job = listed(seed)
+      if seed % 2 == 0 { job.request = Request { ..job.request, chest: 3, neck: 3 } }
+      outcome = job.outcome()
+      if outcome.exit_code == 0 { continue }
+      expect outcome.stderr.lines().filter(line => not job.is_true(line)) == []
+      if outcome.stderr.contains("Every motif") { all_left_out += 1 }
+    }
+
+    expect all_left_out > 20
   })
 }
 
