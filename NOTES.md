@@ -40,6 +40,7 @@ None.
 - The offers are up to three pairs of chest and neck counts, within 24 stitches in all, and the nearest depth. If none of those is within 12 stitches and rounds in all, the nearest change of both that is within 12 is added. If there's still no offer, all three are changed by whole tenths, up to three. The shortest longer run that would work is offered too. If that leaves nothing, I get the offers for the shortest longer run that has any. There may still be none.
 - "Nearby" goes no further than those offers. So a collection of only one or two large motifs, or a list of bands in a much different size, may get no offer, or only a depth that's far from the one asked for.
 - With `--band` or `--without`, the refusal begins `No stack of your bands fits`, and the offers are the nearest that work with the same two options. It ends with `Your counts would fit with more bands: put --band ... around and between yours.` exactly when my own counts would fit that way.
+- If there's no offer, and every motif that might have been used has an overlong run, the refusal says `Every motif was left out.` With `--band` or `--without`, it says `Every motif that your bands could use was left out.`
 - A refusal ends with `Your bands need at least 46 rounds.`, or whatever the figure is, exactly when my list has a name or a `.` and that figure is more than `--depth`, with or without offers. It's the bands' heights, plus one plain round for each band, plus one. A `.` counts as the shortest motif that isn't in `--without`, whatever its runs, and `...` counts for nothing. That many rounds may still be too few.
 - The yarns are `cream (#f4ecdc)`, with `navy (#1f3a5f)` and `rust (#b0452b)`, unless others are given. The bands take the contrasts in turn, repeats included.
 - Two colors are one yarn if their red, green and blue are equal. It's given as I first typed it, except that a line break inside it becomes a space.

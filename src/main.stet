@@ -112,6 +112,7 @@ fn no_motif_named(name: Str, motifs: [Motif]) -> Text {
 fn no_fit_message(options: Options, request: Request, motifs: [Motif], plan: Plan) -> Text {
   proved require not has_a_stack(request, motifs, plan)
 
+  has_own_bands = not (options.band.is_empty() and options.without.is_empty())
   offers = nearby.workable(request, motifs, plan)
   advice = if not offers.is_empty() {
     "These work:{offers.map(offer => "\n  {as_options(offer)}").join("")}"
@@ -120,16 +121,13 @@ fn no_fit_message(options: Options, request: Request, motifs: [Motif], plan: Pla
       Nor do any counts within {nearby.close} stitches and rounds of those, in all.
       Narrower or shorter motifs fit more easily.
       """
+  } else if has_own_bands {
+    "Every motif that your bands could use was left out."
   } else {
     "Every motif was left out."
   }
 
-  bands = if options.band.is_empty() and options.without.is_empty() {
-    "bands"
-  } else {
-    "your bands"
-  }
-
+  bands = if has_own_bands { "your bands" } else { "bands" }
   var message = "No stack of {bands} fits {as_options(request)}.\n{advice}"
   if not options.band.is_empty() and nearby.works(request, motifs, plan.with_more_bands()) {
     message += "\nYour counts would fit with more bands: put --band ... around and between yours."
