@@ -6,6 +6,7 @@ The time is the program's own processor time, since other scripts run beside thi
 """
 import os
 import re
+import shlex
 import subprocess
 
 JOBS = [
@@ -35,21 +36,22 @@ def seconds_used():
     return os.times().children_user + os.times().children_system
 
 
-def run(counts, bands, without, spaces):
-    options = [*counts.split(), *(f"--band={band}" for band in bands.split())]
+def run(counts, bands, without, spaces, seconds):
+    options = [*counts.split(), *(f"--band={band}" for band in shlex.split(bands))]
     options += [f"--without={name}" for name in without.split() if name not in bands.split()]
-    options += [f"--space={space}" for space in spaces.split()]
+    options += [f"--space={space}" for space in shlex.split(spaces)]
     before = seconds_used()
     outcome = subprocess.run([os.environ["PROGRAM"], *options], capture_output=True, text=True)
-    assert seconds_used() - before < 10, options
+    assert seconds_used() - before < seconds, options
     return outcome
 
 
-def check(counts, bands, without, spaces=""):
+def check(counts, bands, without, spaces="", seconds=10):
     asked = "--chest {} --neck {} --depth {} --max-run {}".format(*counts)
-    outcome = run(asked, bands, without, spaces)
+    outcome = run(asked, bands, without, spaces, seconds)
     for offer in re.findall(r"^  --chest.*", outcome.stderr, re.MULTILINE):
-        assert run(offer, bands, without, spaces).returncode == 0, (offer, bands, without, spaces)
+        again = run(offer, bands, without, spaces, seconds)
+        assert again.returncode == 0, (offer, bands, without, spaces)
     return outcome.returncode
 
 
@@ -58,3 +60,12 @@ for exit_code, counts, bands in JOBS:
 assert check((460, 14, 17, 6), "... . . lozenges . ... . ... . .", SMALL) == 1
 assert check((459, 24, 62, 1), ". . .", "", SPACES) == 1
 assert check((453, 158, 24, 30), "... crosses . checks ... roses tulips . ... .", "", SPACES) == 1
+
+# No run has an offer for these bands, and the spaces make many runs to try.
+TALL = "key tulips hearts birds waves ... feathers 'noughts and crosses' ... ladder ... ."
+MANY_RUNS = """
+    seeds=4 checks=5 ladder=1 pickets=10 crosses=2 chain=7 teeth=4 buds=6 waves=9 hearts=1
+    lozenges=11 tulips=5 birds=3 key=11 diamonds=10 pines=8 feathers=8 snowflakes=12 roses=10
+    stars=5 'noughts and crosses=7'
+"""
+assert check((431, 192, 38, 2), TALL, "", MANY_RUNS, seconds=5) == 1
