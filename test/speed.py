@@ -5,6 +5,7 @@ Most of these jobs were the slowest that a random search found, for this design 
 The time is the program's own processor time, since other scripts run beside this one.
 """
 import os
+import random
 import re
 import shlex
 import subprocess
@@ -69,3 +70,17 @@ MANY_RUNS = """
     stars=5 'noughts and crosses=7'
 """
 assert check((431, 192, 38, 2), TALL, "", MANY_RUNS, seconds=5) == 1
+
+
+def check_another_like_it(rng):
+    """Takes other counts, some other spaces and more open places. Some of these get offers."""
+    counts = (rng.randint(380, 460), rng.randint(120, 260), rng.randint(25, 70), rng.randint(1, 4))
+    bands = [rng.choice([band] * 6 + [".", "..."]) for band in shlex.split(TALL)]
+    spaces = [
+        re.sub(r"\d+", str(rng.randint(0, 12)), space) if rng.random() < 0.2 else space
+        for space in shlex.split(MANY_RUNS)
+    ]
+    return check(counts, shlex.join(bands), "", shlex.join(spaces), seconds=5)
+
+
+assert all(check_another_like_it(random.Random(seed)) == 1 for seed in range(100))
