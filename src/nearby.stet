@@ -43,12 +43,28 @@ pub fn workable(request: Request, collection: [Motif], plan: Plan) -> List<Reque
   if not offers.is_empty() { return offers }
 
   // The motifs that were left out may need other counts as well as a longer run.
-  for max_run in longer_runs(request, collection, plan) {
-    offers = with_the_same_run(Request { ..request, max_run }, collection, plan)
-    if not offers.is_empty() { break }
+  max_run = shortest_run_with_offers(request, collection, plan) else return []
+  with_the_same_run(Request { ..request, max_run }, collection, plan)
+}
+
+// Counts that don't fit with one run can't with a shorter one. So this goes down from the longest,
+// and rules each of them out just once, however many runs there are.
+fn shortest_run_with_offers(request: Request, collection: [Motif], plan: Plan) -> Int? {
+  var shortest: Int? = none
+
+  // This is all that `with_the_same_run` tries. Wide changes come first, as the likeliest to fit.
+  var untried = with_other_sizes(request)
+    + with_other_depths(request)
+    + with_other_counts(request)
+    + close_to(request)
+  for max_run in reverse longer_runs(request, collection, plan) {
+    motifs = allowed_sizes(collection, plan, max_run)
+    at = untried.find_where(other => routes.any_stack_fits(other, motifs, plan.stages)) else break
+    untried.remove_range(0, at)
+    shortest = max_run
   }
 
-  offers
+  shortest
 }
 
 fn with_the_same_run(request: Request, collection: [Motif], plan: Plan) -> List<Request> {
@@ -104,24 +120,27 @@ fn other_counts(request: Request, motifs: [Motif], stages: [Stage]) -> List<Requ
   }
 
   var offers = List<Request>()
-  for (chest_change, neck_change) in count_changes() {
-    chest = Stitches.of(request.chest + chest_change) else continue
-    neck = Stitches.of(request.neck + neck_change) else continue
-    if neck > chest { continue }
-
+  for candidate in with_other_counts(request) {
     // Once 290 is offered in place of 292, it's no help to offer 289 too.
     goes_past_an_offer = offers.any(
-      offer => is_between(offer.chest, request.chest, chest)
-        and is_between(offer.neck, request.neck, neck)
+      offer => is_between(offer.chest, request.chest, candidate.chest)
+        and is_between(offer.neck, request.neck, candidate.neck)
     )
     if goes_past_an_offer { continue }
 
-    candidate = Request { ..request, chest, neck }
     if routes.any_stack_fits(candidate, motifs, stages) { offers.push(candidate) }
     if offers.size == most_count_offers { break }
   }
 
   offers
+}
+
+fn with_other_counts(request: Request) -> List<Request> {
+  count_changes().filter_map(((chest_change, neck_change)) => {
+    chest = try Stitches.of(request.chest + chest_change)
+    neck = try Stitches.of(request.neck + neck_change)
+    if neck <= chest { Request { ..request, chest, neck } } else { none }
+  })
 }
 
 // The smallest come first.
@@ -145,15 +164,20 @@ fn other_depth(request: Request, motifs: [Motif], stages: [Stage]) -> Request? {
     offer.max_run == request.max_run and fits(offer, motifs, stages)
   }
 
+  with_other_depths(request).first_where(other => routes.any_stack_fits(other, motifs, stages))
+}
+
+// The nearest come first.
+fn with_other_depths(request: Request) -> List<Request> {
+  var candidates = List<Request>()
   for distance in 1..max_rounds {
     for change in [distance, -distance] {
       depth = Rounds.of(request.depth + change) else continue
-      candidate = Request { ..request, depth }
-      if routes.any_stack_fits(candidate, motifs, stages) { return candidate }
+      candidates.push(Request { ..request, depth })
     }
   }
 
-  none
+  candidates
 }
 
 // Some yokes are only a few stitches and a few rounds from fitting, but need both.
@@ -205,6 +229,13 @@ fn resized(request: Request, motifs: [Motif], stages: [Stage]) -> Request? {
     offer.max_run == request.max_run and fits(offer, motifs, stages)
   }
 
+  with_other_sizes(request).first_where(other => routes.any_stack_fits(other, motifs, stages))
+}
+
+// The nearest come first.
+fn with_other_sizes(request: Request) -> List<Request> {
+  claim every other in result { other.max_run == request.max_run }
+
   var candidates = List<(Int, Request)>()
   for chest_tenths in -3..=3 {
     for neck_tenths in -3..=3 {
@@ -221,9 +252,7 @@ fn resized(request: Request, motifs: [Motif], stages: [Stage]) -> Request? {
   }
 
   candidates.sort_by(((distance, _)) => distance)
-  candidates
-    .map(((_, candidate)) => candidate)
-    .first_where(candidate => routes.any_stack_fits(candidate, motifs, stages))
+  candidates.map(((_, candidate)) => candidate)
 }
 
 fn longer_run(request: Request, collection: [Motif], plan: Plan) -> Request? {
