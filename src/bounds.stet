@@ -30,24 +30,39 @@ pub fn likely_frames(request: Request, motifs: [Motif], stages: [Stage]) -> List
     if is_frame_of(frame, request) and fits_in(frame, request, motifs, stages) { result.has(frame) }
   }
 
+  earliest = earliest_rounds(motifs, stages)
   prove every frame: Frame {
     if is_frame_of(frame, request) and fits_in(frame, request, motifs, stages) {
-      stages.size <= request.depth and every stage in 0..stages.size - 1 {
-        any motif in motifs { stages[stage].is_ended_by(motif) }
-      }
+      earliest[earliest.size - 1] < request.depth
     }
   } by {
-    every_stage_is_passed(Course { request, frame, motifs, stages })
+    every_stage_is_passed(Course { request, frame, motifs, stages }, earliest)
   }
 
-  if stages.size > request.depth { return [] }
-  for stage in 0..stages.size - 1 {
-    if not motifs.any(motif => stages[stage].is_ended_by(motif)) { return [] }
-  }
-
+  if earliest[earliest.size - 1] >= request.depth { return [] }
   curve = near_the_curve(request)
   stack.frames(request)
-    .filter(frame => Survey { request, frame, motifs, stages, curve }.might_fit())
+    .filter(frame => Survey { request, frame, motifs, stages, curve, earliest }.might_fit())
+}
+
+// For each stage, the rounds that it takes to get there with the shortest bands and gaps.
+fn earliest_rounds(motifs: [Motif], stages: [Stage]) -> List<Int> {
+  claim are_earliest(result, motifs, stages)
+
+  var rounds: List<Int> = [0]
+  for at in 0..stages.size - 1 {
+    invariant rounds.size == at + 1 and are_earliest(rounds, motifs, stages.first_items(at + 1))
+
+    // If no motif can end the stage, then no yoke is deep enough.
+    var shortest = max_rounds
+    for motif in motifs {
+      if stages[at].is_ended_by(motif) { shortest = min(shortest, motif.height()) }
+    }
+
+    rounds.push(rounds[at] + 1 + shortest)
+  }
+
+  rounds
 }
 
 // For each stitch count up to the chest's, the rounds of the yoke on which a band can have it.
@@ -78,16 +93,24 @@ fn near_the_curve(request: Request) -> List<Span> {
   spans
 }
 
-type Survey { request: Request, frame: Frame, motifs: [Motif], stages: [Stage], curve: [Span] }
+type Survey {
+  request: Request,
+  frame: Frame,
+  motifs: [Motif],
+  stages: [Stage],
+  curve: [Span],
+  earliest: [Int],
+}
   claim is_frame_of(@frame, @request) and covers_the_curve(@curve, @request)
+  claim are_earliest(@earliest, @motifs, @stages)
 
 fn Survey.might_fit(self) -> Bool {
   claim if fits_in(@frame, @request, @motifs, @stages) { result }
 
   prove if fits_in(@frame, @request, @motifs, @stages) {
-    every stage in 0..@stages.size { is_passable(@course(), stage, stage) }
+    every stage in 0..@stages.size { is_passable(@course(), stage, @earliest[stage]) }
   } by {
-    every_stage_is_passed(@course())
+    every_stage_is_passed(@course(), @earliest)
   }
 
   var gaps = List.filled(@frame.bottom + 1, no_rounds)
@@ -95,7 +118,7 @@ fn Survey.might_fit(self) -> Bool {
     invariant gaps.size == @frame.bottom + 1 and covers(gaps, @course(), stage)
 
     gaps = @gap_starts(stage, gaps)
-    if gaps.all(span => span.is_empty()) { return false }
+    if gaps.all(span => span.is_empty() or span.last < @earliest[stage]) { return false }
   }
 
   gaps[@frame.bottom].first <= 0 <= gaps[@frame.bottom].last

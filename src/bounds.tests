@@ -1,5 +1,15 @@
 import ./model
+import ./plan { Plan }
 import ./routes { Routes }
+import ./samples { drawn }
+
+test "a stage can't be reached before the shortest bands below it, and their plain rounds" {
+  motifs = [drawn("tall", "#. .# #. .#"), drawn("short", "#. .#")]
+  stages = Plan([:named("tall"), :any_number, :any_one], []).stages
+  expect earliest_rounds(motifs, stages) == [0, 5, 8]
+  expect likely_frames(Request { chest: 8, neck: 8, depth: 8, max_run: 1 }, motifs, stages) == []
+  expect likely_frames(Request { chest: 8, neck: 8, depth: 9, max_run: 1 }, motifs, stages) != []
+}
 
 test "no frame that has a stack is ruled out, and nearly all the others are" {
   set_time_limit(120s)

@@ -71,6 +71,14 @@ MANY_RUNS = """
 """
 assert check((431, 192, 38, 2), TALL, "", MANY_RUNS, seconds=5) == 1
 
+# These bands aren't too tall, so no count is ruled out quickly.
+SHORT = "pines tulips key zigzag teeth ... pickets . . ... . ."
+WIDE = """
+    seeds=2 checks=1 ladder=11 pickets=3 zigzag=5 chain=8 teeth=9 waves=10 lozenges=9 tulips=10
+    birds=4 key=10 diamonds=5 pines=4 feathers=11 roses=2
+"""
+assert check((460, 252, 74, 1), SHORT, "crosses peaks hearts snowflakes stars", WIDE) == 1
+
 
 def check_another_like_it(rng):
     """Takes other counts, some other spaces and more open places. Some of these get offers."""

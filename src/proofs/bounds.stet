@@ -131,43 +131,57 @@ spec fn is_passable(course: Course, stage: Int, first: Int) -> Bool {
   }
 }
 
-spec fn can_be_ended(course: Course, stage: Int) -> Bool {
-  any motif in course.motifs { can_move(course.stages, stage, motif, stage + 1) }
+// Whether `rounds` starts at 0, and puts no stage later than a plain round and a band could get
+// there.
+spec fn are_earliest(rounds: [Int], motifs: [Motif], stages: [Stage]) -> Bool {
+  rounds.size == max(stages.size, 1)
+    and rounds[0] == 0
+    and rounds.all(round => round >= 0)
+    and every stage in 0..stages.size - 1 {
+      every motif in motifs {
+        if stages[stage].is_ended_by(motif) {
+          rounds[stage + 1] <= rounds[stage] + 1 + motif.rows.size
+        }
+      }
+    }
 }
 
 // A way to the neck goes through every later stage, and takes a band and a round to leave each.
-proof fn no_stage_is_skipped(course: Course, stage: Int, round: Int, stitches: Int, later: Int) {
+proof fn no_stage_is_skipped(
+  course: Course,
+  earliest: [Int],
+  stage: Int,
+  round: Int,
+  stitches: Int,
+  later: Int,
+) {
+  require are_earliest(earliest, course.motifs, course.stages)
   require gap_leads_on(course, stage, round, stitches)
-  require stage <= later < course.stages.size, course.frame.top <= stitches <= course.frame.bottom
+  require 0 <= stage <= later < course.stages.size,
+    course.frame.top <= stitches <= course.frame.bottom
+  require round >= earliest[stage]
   decreases course.frame.rounds - round
-  claim is_passable(course, later, round + later - stage)
-  claim later == stage or can_be_ended(course, later - 1)
+  claim is_passable(course, later, earliest[later])
 
   if later > stage {
     prove every next in stage..stage + 2 {
-      every end in round + 1..course.frame.rounds {
+      every end in max(round + 1, earliest[next])..course.frame.rounds {
         every left in course.frame.top..stitches + 1 {
-          if gap_leads_on(course, next, end, left) {
-            is_passable(course, later, round + later - stage)
-              and (later == next or can_be_ended(course, later - 1))
-          }
+          if gap_leads_on(course, next, end, left) { is_passable(course, later, earliest[later]) }
         }
       }
     } by {
-      no_stage_is_skipped(course, next, end, left, later)
+      no_stage_is_skipped(course, earliest, next, end, left, later)
     }
   }
 }
 
-proof fn every_stage_is_passed(course: Course) {
+proof fn every_stage_is_passed(course: Course, earliest: [Int]) {
+  require are_earliest(earliest, course.motifs, course.stages)
   require gap_leads_on(course, 0, 0, course.frame.bottom), course.frame.top <= course.frame.bottom
-  claim every stage in 0..course.stages.size { is_passable(course, stage, stage) } by {
-    no_stage_is_skipped(course, 0, 0, course.frame.bottom, stage)
+  claim every stage in 0..course.stages.size { is_passable(course, stage, earliest[stage]) } by {
+    no_stage_is_skipped(course, earliest, 0, 0, course.frame.bottom, stage)
   }
 
-  claim every stage in 0..course.stages.size - 1 { can_be_ended(course, stage) } by {
-    no_stage_is_skipped(course, 0, 0, course.frame.bottom, stage + 1)
-  }
-
-  claim course.stages.size <= course.frame.rounds
+  claim earliest[earliest.size - 1] < course.frame.rounds
 }
