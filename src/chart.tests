@@ -36,6 +36,14 @@ test "a motif's name can't break the drawing" {
   expect draw(yoke, Palette()).contains("&lt;b&gt; &amp; co: 12 repeats of 2 = 24 sts")
 }
 
+test "a name that reads from right to left is set apart in its label, but not in the words" {
+  name = each("כוכב", "نجمة")
+  request = Request { chest: 8, neck: 8, depth: 4, max_run: 3 }
+  yoke = design.design(request, [drawn(name, "#. .#")], any_bands, 1) else panic("no stack fits")
+  expect written.pattern(yoke, Palette()).contains("\nBand 1, {name}: 4 repeats of 2 = 8 sts\n")
+  expect draw(yoke, Palette()).contains(">\u{2068}{name}\u{2069}: 4 repeats of 2 = 8 sts<")
+}
+
 test "the key shows the second band's color too" {
   (_, key) = draw(small_yoke(), Palette()).cut_text("knit in MC")
   expect key?.contains("#1f3a5f") == true and key?.contains("#b0452b") == true
