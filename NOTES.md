@@ -47,6 +47,7 @@ None.
 - A contrast that's the same yarn as the main color is refused, even if it's a default, no stack fits or no band would reach it. No pattern is printed, and nothing is saved.
 - If the bands use one contrast yarn, it's `CC`. Several are `CC1`, `CC2` and so on, in the order that they're first knitted. The pattern begins with a line for each yarn that's knitted, and a contrast that no band reaches has no name. Rounds wrap at 80 characters.
 - The chart's key has one square for each contrast yarn, with its name, and takes more rows if it needs them. With several yarns, each band's label ends with its own, as in `, in CC2`.
+- From left to right, a band's label in the chart shows its name, a colon and its counts, whatever the name's script. The name itself reads in the direction of its first letter. The printed pattern has the name just as I typed it.
 - The drawings replace any earlier `yoke.svg` and `chart.svg`, but never the collection or a symbolic link. They're replaced together: if either can't be written, both old ones stay, and runs in the same folder take turns. A crash or a disk error at the last moment can leave a drawing missing, but never two that disagree.
 - A run leaves nothing new but the drawings and the folders that `--out` needs. A crash or a failing disk can leave hidden temporary files beside the drawings, with names like `.yoke.svg.f9d0bac00b6e15e9.saving~`. They're safe to delete, and the next save there removes them.
 - The pattern goes to standard output, and all else to standard error.

@@ -84,7 +84,7 @@ fn reading_notes(yoke: Yoke) -> List<Text> {
 
 fn label_for(part: Part, wedges: Int) -> Text {
   match part {
-    :band(_, band, _) => "{band.motif.name}: {written.band_counts(band)}"
+    :band(_, band, _) => "{set_apart(band.motif.name)}: {written.band_counts(band)}"
     :plain(round) if round.decrease_count() == 0 => ""
     :plain(round) => {
       change = "decrease {round.decrease_count()}, to {round.stitches()} sts"
@@ -93,10 +93,27 @@ fn label_for(part: Part, wedges: Int) -> Text {
   }
 }
 
+// A browser draws a number that follows a Hebrew or Arabic name to its left, as if it were part of
+// it. These two invisible marks keep the name's direction from reaching the rest of its line.
+const start_isolate = '\u{2068}'
+const end_isolate = '\u{2069}'
+
+fn set_apart(name: Str) -> Text {
+  is_needed = name.char_list().any(char => is_right_to_left(char))
+  if is_needed { "{start_isolate}{name}{end_isolate}" } else { name }
+}
+
+// Unicode keeps these ranges for the scripts that are written from right to left.
+fn is_right_to_left(char: Char) -> Bool {
+  Int(char) is 0x590..=0x8ff | 0xfb1d..=0xfdff | 0xfe70..=0xfeff | 0x10800..=0x10fff
+    | 0x1e800..=0x1efff
+}
+
 // Capitals and other scripts get extra room, or a motif's name could push its yarn off the page.
 fn label_width(label: Str) -> Int {
-  wide_chars = label.char_list().count(char => char is 'A'..='Z' or char.utf8_size() > 1)
-  (label.char_count() + wide_chars) * char_width
+  chars = label.char_list().filter(char => char != start_isolate and char != end_isolate)
+  wide_chars = chars.count(char => char is 'A'..='Z' or char.utf8_size() > 1)
+  (chars.size + wide_chars) * char_width
 }
 
 fn Grid.row(self, round: Round, stitches: [Stitch], main: Color, contrast: Color) -> Html {
