@@ -51,8 +51,6 @@ fn earliest_rounds(motifs: [Motif], stages: [Stage]) -> List<Int> {
 
   var rounds: List<Int> = [0]
   for at in 0..stages.size - 1 {
-    invariant rounds.size == at + 1 and are_earliest(rounds, motifs, stages.first_items(at + 1))
-
     // If no motif can end the stage, then no yoke is deep enough.
     var shortest = max_rounds
     for motif in motifs {
@@ -115,6 +113,7 @@ fn Survey.might_fit(self) -> Bool {
 
   var gaps = List.filled(@frame.bottom + 1, no_rounds)
   for stage in reverse 0..@stages.size {
+    // `gaps` has every place that leads to the neck, at the stage that was surveyed last.
     invariant gaps.size == @frame.bottom + 1 and covers(gaps, @course(), stage)
 
     gaps = @gap_starts(stage, gaps)
@@ -137,6 +136,7 @@ fn Survey.gap_starts(self, stage: Int, above: [Span]) -> List<Span> {
   }
 
   for stitches in @frame.top..@frame.bottom + 1 {
+    // It has every gap that leads to the neck through a band of fewer stitches than this.
     invariant gaps.size == above.size and covers_below(gaps, @course(), stage, stitches)
 
     var bands = @band_starts(@stages[stage], stitches, above[stitches])

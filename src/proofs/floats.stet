@@ -140,7 +140,6 @@ pub proof fn catches_suffice(rounds: [Round], rows: [Row], max_run: Int) {
 
   claim is_well_caught(rounds, max_run)
 
-  prove every up, round in rounds { is_made_of(round, rows[up]) }
   prove every up, round in rounds {
     every yarn: Yarn {
       before = left_hanging(rounds[..up], yarn)

@@ -104,6 +104,7 @@ proof fn bands_take_rounds(yoke: Yoke, count: Int) {
     >= rounds_of(bands_in(yoke.sections[..count]))
       + if yoke.sections[count - 1] is :plain(_) { 1 } else { 0 }
 
+  // If the last section is a band, the one before it is plain.
   prove is_well_spaced(yoke.sections, count - 1, yoke.wedges)
 
   if count > 1 { bands_take_rounds(yoke, count - 1) }
