@@ -50,7 +50,7 @@ spec fn after_last(rows: [Row], yarn: Yarn) -> Int {
 }
 
 // Whether `caught` is the yarn, if any, whose float from the rows below into this one is too long.
-pub spec fn is_long_float(caught: Yarn?, below: [Row], row: [Yarn], max_run: Int) -> Bool {
+pub spec fn is_the_needed_catch(caught: Yarn?, below: [Row], row: [Yarn], max_run: Int) -> Bool {
   every yarn: Yarn {
     (caught == yarn)
       == (row.find(yarn) is some(first) and after_last(below, yarn) + first > max_run)
@@ -61,7 +61,7 @@ pub spec fn is_long_float(caught: Yarn?, below: [Row], row: [Yarn], max_run: Int
 pub fn yarn_to_catch(below: [Row], row: Row, max_run: Stitches) -> Yarn? {
   proved require not floats_past(row, max_run)
     and every other in below { not floats_past(other, max_run) }
-  claim is_long_float(result, below, row, max_run)
+  claim is_the_needed_catch(result, below, row, max_run)
 
   proof last_end_is_short(below, :main, max_run)
   proof last_end_is_short(below, :contrast, max_run)
@@ -70,9 +70,7 @@ pub fn yarn_to_catch(below: [Row], row: Row, max_run: Stitches) -> Yarn? {
   yarn = if row[0] is :main { Yarn.contrast } else { Yarn.main }
   before_first = try row.find(yarn)
   proof after_last_skips(below, yarn)
-  earlier = try below.find_last_where(other => other.has(yarn))
-  last =
-    below[earlier].find_last_where(stitch => stitch == yarn) else panic("that row has the yarn")
-  after = below[earlier].size - 1 - last
-  if after + before_first > max_run { yarn } else { none }
+  earlier = try below.last_where(other => other.has(yarn))
+  last = earlier.find_last_where(stitch => stitch == yarn) else panic("that row has the yarn")
+  if earlier.size - 1 - last + before_first > max_run { yarn } else { none }
 }

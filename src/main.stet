@@ -133,6 +133,7 @@ fn no_fit_message(options: Options, request: Request, motifs: [Motif], plan: Pla
     message += "\nYour counts would fit with more bands: put --band ... around and between yours."
   }
 
+  // A list with no name or `.` needs just one round, so it never gets this line.
   needed = plan.rounds_needed(motifs)
   if needed > request.depth { message += "\nYour bands need at least {needed} rounds." }
   message

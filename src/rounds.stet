@@ -1,5 +1,5 @@
 // A yoke stitch by stitch. The written pattern, the chart and the picture all read these rounds.
-import ./floats { is_long_float, is_well_caught }
+import ./floats { is_well_caught }
 import ./motif { Row, Yarn, floats_past }
 import ./request { Request, Stitches }
 import ./shaping { is_gentle }

@@ -135,7 +135,7 @@ pub proof fn catches_suffice(rounds: [Round], rows: [Row], max_run: Int) {
   require every up, round in rounds {
     round.times > 0
       and round.repeat.map(stitch => yarn_of(stitch)) == rows[up]
-      and is_long_float(round.caught, rows[..up], rows[up], max_run)
+      and is_the_needed_catch(round.caught, rows[..up], rows[up], max_run)
   }
 
   claim is_well_caught(rounds, max_run)
