@@ -32,6 +32,18 @@ fn pattern_for(arguments: Str) -> Text {
   outcome.stdout
 }
 
+// The two lines that every pattern begins with.
+fn heading(summary: Str) -> Text {
+  """
+    Round yoke: {summary}
+    Knit from the chest up. Rounds begin at the center back. Plain rounds are in MC.
+    """
+}
+
+// The lines that list the default yarns, for one band and for several.
+const cream_and_navy = "MC: cream (#f4ecdc)\nCC: navy (#1f3a5f)"
+const cream_navy_and_rust = "MC: cream (#f4ecdc)\nCC1: navy (#1f3a5f)\nCC2: rust (#b0452b)"
+
 test "the built-in motifs make a sweater" with scenarios {
   with_tool(() => {
     outcome = run_command(sweater)
@@ -106,18 +118,10 @@ test "the drawings are saved in the folder and colors that were asked for" with 
   })
 }
 
-test "a yoke in three contrasts isn't worded as it is in one" with scenarios {
-  with_tool(() => {
-    expect pattern_for("{sweater} --contrast navy --contrast gold --contrast red")
-      != pattern_for("{sweater} --contrast navy")
-  })
-}
-
 test "the pattern names the default yarns, and each band's" with scenarios {
   with_tool(() => {
     expect pattern_for("three.txt --chest 64 --neck 32 --depth 19 --max-run 3") == """
-      Round yoke: 64 to 32 sts in 19 rounds, in 8 wedges
-      Knit from the chest up. Rounds begin at the center back. Plain rounds are in MC.
+      {heading("64 to 32 sts in 19 rounds, in 8 wedges")}
       MC: cream (#f4ecdc)
       CC1: navy (#1f3a5f)
       CC2: rust (#b0452b)
@@ -159,8 +163,7 @@ test "two spellings of a color are one yarn" with scenarios {
   with_tool(() => {
     yarns = "--main ivory --contrast navy --contrast #000080"
     expect pattern_for("three.txt --chest 64 --neck 32 --depth 13 --max-run 3 {yarns}") == """
-      Round yoke: 64 to 32 sts in 13 rounds, in 8 wedges
-      Knit from the chest up. Rounds begin at the center back. Plain rounds are in MC.
+      {heading("64 to 32 sts in 13 rounds, in 8 wedges")}
       MC: ivory
       CC: navy
 
@@ -192,8 +195,7 @@ test "a repeated contrast takes its turn, and one that no band reaches has no na
   with_tool(() => {
     yarns = "--main ivory --contrast gold --contrast #ffd700 --contrast #B0452B --contrast teal"
     expect pattern_for("three.txt --chest 64 --neck 32 --depth 19 --max-run 3 {yarns}") == """
-      Round yoke: 64 to 32 sts in 19 rounds, in 8 wedges
-      Knit from the chest up. Rounds begin at the center back. Plain rounds are in MC.
+      {heading("64 to 32 sts in 19 rounds, in 8 wedges")}
       MC: ivory
       CC1: gold
       CC2: #B0452B
@@ -235,8 +237,7 @@ test "rounds with numbered yarns wrap at 80 characters" with scenarios {
   with_tool(() => {
     yarns = "--contrast navy --contrast gold"
     expect pattern_for("rope.txt --chest 144 --neck 144 --depth 10 --max-run 3 {yarns}") == """
-      Round yoke: 144 to 144 sts in 10 rounds, in 12 wedges
-      Knit from the chest up. Rounds begin at the center back. Plain rounds are in MC.
+      {heading("144 to 144 sts in 10 rounds, in 12 wedges")}
       MC: cream (#f4ecdc)
       CC1: navy
       CC2: gold
@@ -299,11 +300,8 @@ test "I can name every band" with scenarios {
   with_tool(() => {
     bands = "--band hearts --band checks --band teeth"
     expect pattern_for("--chest 60 --neck 30 --depth 13 --max-run 5 {bands}") == """
-      Round yoke: 60 to 30 sts in 13 rounds, in 5 wedges
-      Knit from the chest up. Rounds begin at the center back. Plain rounds are in MC.
-      MC: cream (#f4ecdc)
-      CC1: navy (#1f3a5f)
-      CC2: rust (#b0452b)
+      {heading("60 to 30 sts in 13 rounds, in 5 wedges")}
+      {cream_navy_and_rust}
 
       Round 1:   k60
 
@@ -337,8 +335,7 @@ test "I can name a motif twice, and ... can be no bands" with scenarios {
     bands = "--band hearts --band ... --band seeds --band hearts"
     yarns = "--contrast red --contrast gold --contrast teal"
     expect pattern_for("--chest 80 --neck 56 --depth 13 --max-run 5 {bands} {yarns}") == """
-      Round yoke: 80 to 56 sts in 13 rounds, in 4 wedges
-      Knit from the chest up. Rounds begin at the center back. Plain rounds are in MC.
+      {heading("80 to 56 sts in 13 rounds, in 4 wedges")}
       MC: cream (#f4ecdc)
       CC1: red
       CC2: gold
@@ -375,11 +372,8 @@ test "a dot is one band, of a motif that I didn't rule out" with scenarios {
   with_tool(() => {
     bands = "--band teeth --band . --band 'little crosses' --without seeds"
     expect pattern_for("four.txt --chest 54 --neck 36 --depth 12 --max-run 3 {bands}") == """
-      Round yoke: 54 to 36 sts in 12 rounds, in 6 wedges
-      Knit from the chest up. Rounds begin at the center back. Plain rounds are in MC.
-      MC: cream (#f4ecdc)
-      CC1: navy (#1f3a5f)
-      CC2: rust (#b0452b)
+      {heading("54 to 36 sts in 12 rounds, in 6 wedges")}
+      {cream_navy_and_rust}
 
       Round 1:   (k4, k2tog, k3) 6 times; 48 sts remain
 
@@ -411,11 +405,8 @@ test "... can come first, last and twice in a row" with scenarios {
   with_tool(() => {
     bands = "--band ... --band 'little crosses' --band ... --band ... --band teeth --band ..."
     expect pattern_for("four.txt --chest 64 --neck 32 --depth 9 --max-run 3 {bands}") == """
-      Round yoke: 64 to 32 sts in 9 rounds, in 4 wedges
-      Knit from the chest up. Rounds begin at the center back. Plain rounds are in MC.
-      MC: cream (#f4ecdc)
-      CC1: navy (#1f3a5f)
-      CC2: rust (#b0452b)
+      {heading("64 to 32 sts in 9 rounds, in 4 wedges")}
+      {cream_navy_and_rust}
 
       Round 1:   k64
 
@@ -708,11 +699,8 @@ test "I can give hearts more room" with scenarios {
   with_tool(() => {
     bands = "--band hearts --band checks --space hearts=2"
     expect pattern_for("--chest 72 --neck 45 --depth 9 --max-run 8 {bands}") == """
-      Round yoke: 72 to 45 sts in 9 rounds, in 9 wedges
-      Knit from the chest up. Rounds begin at the center back. Plain rounds are in MC.
-      MC: cream (#f4ecdc)
-      CC1: navy (#1f3a5f)
-      CC2: rust (#b0452b)
+      {heading("72 to 45 sts in 9 rounds, in 9 wedges")}
+      {cream_navy_and_rust}
 
       Round 1:   k72
 
@@ -738,11 +726,8 @@ test "every band of a motif is spaced, on every row" with scenarios {
   with_tool(() => {
     bands = "--band crosses --band teeth --band crosses --space crosses=2 --space teeth=1"
     expect pattern_for("--chest 72 --neck 36 --depth 13 --max-run 6 {bands}") == """
-      Round yoke: 72 to 36 sts in 13 rounds, in 4 wedges
-      Knit from the chest up. Rounds begin at the center back. Plain rounds are in MC.
-      MC: cream (#f4ecdc)
-      CC1: navy (#1f3a5f)
-      CC2: rust (#b0452b)
+      {heading("72 to 36 sts in 13 rounds, in 4 wedges")}
+      {cream_navy_and_rust}
 
       Round 1:   k72
 
@@ -776,11 +761,8 @@ test "space goes at the left edge, and a name can hold =" with scenarios {
     write_file("m.txt", "flags\n###.\n##..\n#..#\n\na=b\n#.\n.#\n")
     bands = "--band flags --band a=b --space flags=1 --space a=b=1"
     expect pattern_for("m.txt --chest 66 --neck 42 --depth 8 --max-run 5 {bands}") == """
-      Round yoke: 66 to 42 sts in 8 rounds, in 6 wedges
-      Knit from the chest up. Rounds begin at the center back. Plain rounds are in MC.
-      MC: cream (#f4ecdc)
-      CC1: navy (#1f3a5f)
-      CC2: rust (#b0452b)
+      {heading("66 to 42 sts in 8 rounds, in 6 wedges")}
+      {cream_navy_and_rust}
 
       Round 1:   (k5, k2tog, k4) 6 times; 60 sts remain
 
@@ -806,10 +788,8 @@ test "a band that the program chose is spaced too" with scenarios {
     write_file("m.txt", "little crosses\n.#.\n###\n.#.\n")
     space = "--space 'little crosses=2'"
     expect pattern_for("m.txt --chest 66 --neck 42 --depth 5 --max-run 5 {space}") == """
-      Round yoke: 66 to 42 sts in 5 rounds, in 6 wedges
-      Knit from the chest up. Rounds begin at the center back. Plain rounds are in MC.
-      MC: cream (#f4ecdc)
-      CC: navy (#1f3a5f)
+      {heading("66 to 42 sts in 5 rounds, in 6 wedges")}
+      {cream_and_navy}
 
       Round 1:   (k5, k2tog, k4) 6 times; 60 sts remain
 
@@ -900,10 +880,8 @@ test "I'm told to catch a yarn that would float too far into the next round" wit
   with_tool(() => {
     job = "--chest 56 --neck 56 --depth 13 --band stars"
     expected = """
-      Round yoke: 56 to 56 sts in 13 rounds, in 4 wedges
-      Knit from the chest up. Rounds begin at the center back. Plain rounds are in MC.
-      MC: cream (#f4ecdc)
-      CC: navy (#1f3a5f)
+      {heading("56 to 56 sts in 13 rounds, in 4 wedges")}
+      {cream_and_navy}
 
       Round 1:   k56
 
@@ -937,11 +915,8 @@ test "the main color can need catching, as can a yarn that sat out a round" with
     write_file("m.txt", "flags\n#.###\n###.#\n##.##\n\nsplit\n.#...\n.....\n..##.\n")
     bands = "--band flags --band split"
     expect pattern_for("m.txt --chest 20 --neck 20 --depth 9 --max-run 4 {bands}") == """
-      Round yoke: 20 to 20 sts in 9 rounds, in 4 wedges
-      Knit from the chest up. Rounds begin at the center back. Plain rounds are in MC.
-      MC: cream (#f4ecdc)
-      CC1: navy (#1f3a5f)
-      CC2: rust (#b0452b)
+      {heading("20 to 20 sts in 9 rounds, in 4 wedges")}
+      {cream_navy_and_rust}
 
       Round 1:   k20
 
@@ -971,8 +946,7 @@ test "floats are measured as the motif is spaced and turned, afresh in each band
     bands = "--band hooks --band hooks --band sprigs --space hooks=1 --space sprigs=1"
     job = "m.txt --chest 20 --neck 20 --depth 11 --max-run 4 {bands} --contrast red"
     expect pattern_for(job) == """
-      Round yoke: 20 to 20 sts in 11 rounds, in 4 wedges
-      Knit from the chest up. Rounds begin at the center back. Plain rounds are in MC.
+      {heading("20 to 20 sts in 11 rounds, in 4 wedges")}
       MC: cream (#f4ecdc)
       CC: red
 
@@ -1069,10 +1043,8 @@ test "my pattern.txt is still there for the next run" with scenarios {
     write_file("m.txt", "seeds\n#.\n")
     write_file("pattern.txt", "checks\n#.\n.#\n")
     expect pattern_for("m.txt --chest 24 --neck 24 --depth 3 --max-run 3") == """
-      Round yoke: 24 to 24 sts in 3 rounds, in 12 wedges
-      Knit from the chest up. Rounds begin at the center back. Plain rounds are in MC.
-      MC: cream (#f4ecdc)
-      CC: navy (#1f3a5f)
+      {heading("24 to 24 sts in 3 rounds, in 12 wedges")}
+      {cream_and_navy}
 
       Round 1:   k24
 
@@ -1084,8 +1056,7 @@ test "my pattern.txt is still there for the next run" with scenarios {
       """
     expect pattern_for("pattern.txt --chest 24 --neck 24 --depth 4 --max-run 3 --contrast red")
       == """
-        Round yoke: 24 to 24 sts in 4 rounds, in 12 wedges
-        Knit from the chest up. Rounds begin at the center back. Plain rounds are in MC.
+        {heading("24 to 24 sts in 4 rounds, in 12 wedges")}
         MC: cream (#f4ecdc)
         CC: red
 
