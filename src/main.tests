@@ -1,14 +1,14 @@
-// These tests run the real main on a simulated machine.
-import file_trees
+// These tests run the real main on a simulated machine. So do those in command/, which has a file
+// for each subject, and uses the helpers here.
 import random
 import server/scenarios { CommandResult, read_file, run_command, write_file }
 import ./model
 import ./plan { any_bands }
 import ./samples { drawn }
 
-const sweater = "--chest 288 --neck 96 --depth 56 --max-run 5"
+pub const sweater = "--chest 288 --neck 96 --depth 56 --max-run 5"
 
-fn with_tool(scene: fn()) {
+pub fn with_tool(scene: fn()) {
   three = "checks\n#.\n.#\n\nteeth\n..#.\n.###\n####\n\nseeds\n#.\n"
   files: List<(Text, Text)> = [
     ("mine.txt", "checks\n#.\n.#\n\nspot\n...#...\n"),
@@ -22,18 +22,19 @@ fn with_tool(scene: fn()) {
   scenarios.run(main, autostart: false, files: files.map(x => (x.0, x.1.bytes)), scene)
 }
 
-fn refusal(message: Str) -> CommandResult {
+// How a run ends when an option or the collection is wrong.
+pub fn mistake(message: Str) -> CommandResult {
   CommandResult { exit_code: 2, stderr: "yoke: {message}\n" }
 }
 
-fn pattern_for(arguments: Str) -> Text {
+pub fn pattern_for(arguments: Str) -> Text {
   outcome = run_command(arguments)
   expect outcome.exit_code == 0
   outcome.stdout
 }
 
 // The two lines that every pattern begins with.
-fn heading(summary: Str) -> Text {
+pub fn heading(summary: Str) -> Text {
   """
     Round yoke: {summary}
     Knit from the chest up. Rounds begin at the center back. Plain rounds are in MC.
@@ -41,8 +42,8 @@ fn heading(summary: Str) -> Text {
 }
 
 // The lines that list the default yarns, for one band and for several.
-const cream_and_navy = "MC: cream (#f4ecdc)\nCC: navy (#1f3a5f)"
-const cream_navy_and_rust = "MC: cream (#f4ecdc)\nCC1: navy (#1f3a5f)\nCC2: rust (#b0452b)"
+pub const cream_and_navy = "MC: cream (#f4ecdc)\nCC: navy (#1f3a5f)"
+pub const cream_navy_and_rust = "MC: cream (#f4ecdc)\nCC1: navy (#1f3a5f)\nCC2: rust (#b0452b)"
 
 test "the built-in motifs make a sweater" with scenarios {
   with_tool(() => {
@@ -63,10 +64,10 @@ test "a knitter's own motifs are used, and she's told which were left out" with 
 
 test "a bad collection is refused" with scenarios {
   with_tool(() => {
-    expect run_command("none.txt {sweater}") == refusal("\"none.txt\": no such file or folder")
-    expect run_command("empty.txt {sweater}") == refusal("empty.txt has no motifs")
+    expect run_command("none.txt {sweater}") == mistake("\"none.txt\": no such file or folder")
+    expect run_command("empty.txt {sweater}") == mistake("empty.txt has no motifs")
     expect run_command("ragged.txt {sweater}")
-      == refusal("ragged.txt, line 3: this row isn't as wide as the motif's first")
+      == mistake("ragged.txt, line 3: this row isn't as wide as the motif's first")
   })
 }
 
@@ -105,16 +106,6 @@ test "counts are offered even if the run has to be longer too" with scenarios {
     offered = "--chest 48 --neck 40 --depth 6 --max-run 3"
     expect run_command("blocks.txt {offered}").exit_code == 0
     expect outcome.exit_code == 1 and outcome.stderr.ends_with("These work:\n  {offered}\n")
-  })
-}
-
-test "the drawings are saved in the folder and colors that were asked for" with scenarios {
-  with_tool(() => {
-    expect run_command("{sweater} -o new/folder --main black --contrast #ffaa00").exit_code == 0
-    for name in ["yoke.svg", "chart.svg"] {
-      svg = read_file("new/folder/{name}") else panic("it wasn't saved")
-      expect svg.contains("#000000") and svg.contains("#ffaa00") and read_file(name) is none
-    }
   })
 }
 
@@ -277,7 +268,7 @@ test "a contrast that's the main color is refused, whether or not it's knitted" 
     ]
     for (arguments, contrast, main_color) in clashes {
       expect run_command(arguments)
-        == refusal("the contrast {contrast} is the same as the main color, {main_color}")
+        == mistake("the contrast {contrast} is the same as the main color, {main_color}")
       expect read_file("yoke.svg") is none and read_file("chart.svg") is none
     }
   })
@@ -689,7 +680,7 @@ test "a mistake in my bands is refused" with scenarios {
     ]
     for (arguments, message) in mistakes {
       expect run_command("--chest 54 --neck 36 --depth 12 --max-run 3 {arguments}")
-        == refusal(message)
+        == mistake(message)
       expect read_file("yoke.svg") is none and read_file("chart.svg") is none
     }
   })
@@ -870,7 +861,7 @@ test "a mistake in --space is refused" with scenarios {
     ]
     for (arguments, message) in mistakes {
       expect run_command("--chest 288 --neck 96 --depth 56 --max-run 20 {arguments}")
-        == refusal(message)
+        == mistake(message)
       expect read_file("yoke.svg") is none and read_file("chart.svg") is none
     }
   })
@@ -981,175 +972,5 @@ test "the words and the chart both say where to catch a yarn in a sweater" with 
     sentence = "Catch CC1 behind the first stitch of round 27."
     expect pattern_for(sweater).contains("\n{sentence}\nRound 27:")
     expect read_file("chart.svg")?.contains(">{sentence}<") == true
-  })
-}
-
-test "the collection is never saved over" with scenarios {
-  with_tool(() => {
-    name = each("yoke.svg", "chart.svg")
-    write_file(name, "checks\n#.\n.#\n")
-    expect run_command("{name} {sweater}") == refusal("a drawing would be saved over {name}")
-    expect read_file(name) == "checks\n#.\n.#\n"
-  })
-}
-
-test "a drawing that can't be saved is reported" with scenarios {
-  with_tool(() => {
-    outcome = run_command("{sweater} -o mine.txt")
-    expect outcome.exit_code == 3 and outcome.stdout == "" and outcome.stderr.contains("mine.txt")
-  })
-}
-
-const first_yoke = "--chest 24 --neck 24 --depth 3 --max-run 5"
-const second_yoke = "--chest 32 --neck 32 --depth 3 --max-run 5"
-
-// The chest count on each drawing that's there.
-fn chests_drawn() -> List<Int> {
-  ["yoke.svg", "chart.svg"].filter_map(name => {
-    svg = try read_file(name)
-    expect svg.trim().ends_with("</svg>")
-    [24, 32].first_where(chest => svg.contains("{chest} to {chest} sts")) else panic("another yoke")
-  })
-}
-
-test "if one drawing can't be replaced, nor is the other" with scenarios {
-  with_tool(() => {
-    expect run_command(first_yoke).exit_code == 0
-    name = each("chart.svg", "yoke.svg")
-    scenarios.main_host().edit_disk(disk => { disk.denied = [name] })
-    expect run_command(second_yoke).exit_code == 3
-    expect chests_drawn() == [24, 24]
-  })
-}
-
-test "whatever fails, the drawings that are left show one yoke" with scenarios {
-  with_tool(() => {
-    expect run_command(first_yoke).exit_code == 0
-    outcome = simulate(() => run_command(second_yoke))
-    expect Set.of(chests_drawn()).size <= 1
-    if outcome.exit_code == 0 { expect chests_drawn() == [32, 32] }
-
-    expect run_command(second_yoke).exit_code == 0
-    expect chests_drawn() == [32, 32]
-  })
-}
-
-test "two runs at once leave the drawings of one of them" with scenarios {
-  with_tool(() => scenarios.check_concurrent(first_yoke, second_yoke))
-}
-
-test "my pattern.txt is still there for the next run" with scenarios {
-  with_tool(() => {
-    write_file("m.txt", "seeds\n#.\n")
-    write_file("pattern.txt", "checks\n#.\n.#\n")
-    expect pattern_for("m.txt --chest 24 --neck 24 --depth 3 --max-run 3") == """
-      {heading("24 to 24 sts in 3 rounds, in 12 wedges")}
-      {cream_and_navy}
-
-      Round 1:   k24
-
-      Band 1, seeds: 12 repeats of 2 = 24 sts
-      Round 2:   (k1 MC, k1 CC) 12 times
-
-      Round 3:   k24
-
-      """
-    expect pattern_for("pattern.txt --chest 24 --neck 24 --depth 4 --max-run 3 --contrast red")
-      == """
-        {heading("24 to 24 sts in 4 rounds, in 12 wedges")}
-        MC: cream (#f4ecdc)
-        CC: red
-
-        Round 1:   k24
-
-        Band 1, checks: 12 repeats of 2 = 24 sts
-        Round 2:   (k1 CC, k1 MC) 12 times
-        Round 3:   (k1 MC, k1 CC) 12 times
-
-        Round 4:   k24
-
-        """
-  })
-}
-
-// Puts files of the knitter's in and around each place that a run can save to, with or without
-// earlier drawings. Returns the option for that place, and the start of its files' paths.
-fn each_place() -> (Text, Text) {
-  for folder in ["", "old/", "old/inner/", "/tmp/"] {
-    for name in ["pattern.txt", "yoke.svg.bak", ".hidden"] { write_file("{folder}{name}", name) }
-  }
-
-  if each(true, false) {
-    expect run_command(first_yoke).exit_code == 0
-    expect run_command("{first_yoke} --out old").exit_code == 0
-  }
-
-  each(("", ""), ("--out old", "old/"), ("--out new/inner", "new/inner/"))
-}
-
-// All that's on the disk, but for the drawings in `place` and the folders that lead to it.
-fn other_files(place: Str) -> Map<Text, List<u8>> {
-  var others = scenarios.main_host().edit_disk(disk => {
-    var everything = copy disk.files
-    for folder, _ in disk.folders { everything["{folder}/"] = [] }
-    everything
-  })
-
-  others.retain(
-    (path, _) => path != "{place}yoke.svg"
-      and path != "{place}chart.svg"
-      and not place.starts_with(path)
-  )
-  others
-}
-
-test "no other file is touched by a run that succeeds or is refused" with scenarios {
-  with_tool(() => {
-    (out, place) = each_place()
-    before = other_files(place)
-    runs: List<(Text, Int)> = [
-      ("wide.txt --chest 46 --neck 40 --depth 6 --max-run 2", 1),
-      ("{second_yoke} --main fluffy", 2),
-      ("{second_yoke} --main red --contrast red", 2),
-      ("ragged.txt {second_yoke}", 2),
-      ("{second_yoke} --band firs", 2),
-      ("three.txt {second_yoke}", 0),
-    ]
-    for (arguments, exit_code) in runs {
-      expect run_command("{arguments} {out}").exit_code == exit_code
-      expect other_files(place) == before
-    }
-  })
-}
-
-test "no other file is touched by a run that can't save" with scenarios {
-  with_tool(() => {
-    (out, place) = each_place()
-    before = other_files(place)
-    obstacle = each("yoke.svg", "chart.svg", "no room")
-    scenarios.main_host().edit_disk(disk => {
-      if obstacle == "no room" {
-        disk.free_bytes = 100
-      } else {
-        disk.denied = ["{place}{obstacle}"]
-      }
-    })
-
-    expect run_command("{second_yoke} {out}").exit_code == 3
-    expect other_files(place) == before
-  })
-}
-
-test "a crash or a failing disk leaves my files, and adds only temporary ones" with scenarios {
-  with_tool(() => {
-    (out, place) = each_place()
-    before = other_files(place)
-    _ = simulate(() => run_command("{second_yoke} {out}"))
-    var after = other_files(place)
-    after.retain((path, _) => not file_trees.is_unfinished(path.trim_prefix(place)))
-    expect after == before
-
-    expect run_command("{second_yoke} {out}").exit_code == 0
-    expect other_files(place) == before
   })
 }
