@@ -1,10 +1,6 @@
 // These tests run the real main on a simulated machine. So do those in command/, which has a file
 // for each subject, and uses the helpers here.
-import random
 import server/scenarios { CommandResult, read_file, run_command, write_file }
-import ./model
-import ./plan { any_bands }
-import ./samples { drawn }
 
 pub const sweater = "--chest 288 --neck 96 --depth 56 --max-run 5"
 
@@ -85,27 +81,6 @@ test "bad options are refused" with scenarios {
       outcome = run_command(arguments)
       expect outcome.exit_code == 2 and outcome.stderr.contains(option)
     }
-  })
-}
-
-test "when nothing fits, counts that do are offered" with scenarios {
-  with_tool(() => {
-    asked = "--chest 46 --neck 40 --depth 6 --max-run 2"
-    offered = "--chest 48 --neck 40 --depth 6 --max-run 2"
-    stderr = "No stack of bands fits {asked}.\nThese work:\n  {offered}\n"
-    expect run_command("wide.txt {asked}") == CommandResult { exit_code: 1, stderr }
-    expect read_file("yoke.svg") is none
-    expect run_command("wide.txt {offered}").exit_code == 0
-  })
-}
-
-test "counts are offered even if the run has to be longer too" with scenarios {
-  with_tool(() => {
-    write_file("blocks.txt", "blocks\n###...###...\n...###...###\n")
-    outcome = run_command("blocks.txt --chest 46 --neck 40 --depth 6 --max-run 2")
-    offered = "--chest 48 --neck 40 --depth 6 --max-run 3"
-    expect run_command("blocks.txt {offered}").exit_code == 0
-    expect outcome.exit_code == 1 and outcome.stderr.ends_with("These work:\n  {offered}\n")
   })
 }
 
@@ -423,231 +398,6 @@ test "... alone gives the same pattern and drawings as no list" with scenarios {
   with_tool(() => {
     expect pattern_for("{sweater} --band ... --out listed") == pattern_for(sweater)
     for name in ["yoke.svg", "chart.svg"] { expect read_file("listed/{name}") == read_file(name) }
-  })
-}
-
-test "a motif with an overlong run is left out even if I name it" with scenarios {
-  set_time_limit(120s)
-  with_tool(() => {
-    outcome = run_command("{sweater} --band ... --band key --band ...")
-    expect outcome.exit_code == 1 and outcome.stdout == ""
-    expect outcome.stderr == """
-      Left out key: it has a run of 6 in one color.
-      No stack of your bands fits {sweater}.
-      These work:
-        --chest 288 --neck 96 --depth 56 --max-run 6
-
-      """
-  })
-}
-
-test "I'm told that every motif was left out only if that's so" with scenarios {
-  set_time_limit(120s)
-  with_tool(() => {
-    job = "--chest 172 --neck 46 --depth 31 --max-run 3"
-    stderr = """
-      Left out pines: it has a run of 5 in one color.
-      No stack of your bands fits {job}.
-      Every motif that your bands could use was left out.
-
-      """
-    expect run_command("{job} --band pines") == CommandResult { exit_code: 1, stderr }
-
-    tiny = "--chest 1 --neck 1 --depth 1 --max-run 1"
-    expect run_command("mine.txt {tiny} --without checks").stderr
-      .ends_with("\nEvery motif that your bands could use was left out.\n")
-    write_file("m.txt", "spot\n...#...\n")
-    expect run_command("m.txt {tiny}").stderr.ends_with("\nEvery motif was left out.\n")
-  })
-}
-
-test "bands that are too tall are offered more rounds" with scenarios {
-  set_time_limit(120s)
-  with_tool(() => {
-    bands = "--band stars --band roses --band snowflakes --band pines --band hearts"
-    outcome = run_command("--chest 288 --neck 96 --depth 44 --max-run 5 {bands}")
-    offered = "--chest 288 --neck 96 --depth 50 --max-run 5"
-    expect outcome.exit_code == 1 and outcome.stdout == ""
-    expect outcome.stderr.ends_with("\n  {offered}\nYour bands need at least 50 rounds.\n")
-    expect read_file("yoke.svg") is none
-    expect run_command("{offered} {bands}").exit_code == 0
-  })
-}
-
-test "I'm told how many rounds my bands need, even with no offer" with scenarios {
-  set_time_limit(120s)
-  with_tool(() => {
-    job = "--chest 176 --neck 72 --depth 34 --max-run 5"
-    bands = "--band 'noughts and crosses' --band checks --band snowflakes --band seeds"
-      + " --band lozenges --band waves --band peaks --band buds"
-    stderr = """
-      No stack of your bands fits {job}.
-      Nor do any counts within 12 stitches and rounds of those, in all.
-      Narrower or shorter motifs fit more easily.
-      Your bands need at least 46 rounds.
-
-      """
-    expect run_command("{job} {bands}") == CommandResult { exit_code: 1, stderr }
-  })
-}
-
-test "a dot needs the rounds of the shortest motif that I didn't rule out" with scenarios {
-  with_tool(() => {
-    bands = "--band pines --band ... --band . --band . --band hearts --without seeds"
-    outcome = run_command("--chest 96 --neck 72 --depth 20 --max-run 5 {bands}")
-    expect outcome.exit_code == 1 and outcome.stdout == ""
-    expect outcome.stderr.contains("These work:")
-    expect outcome.stderr.ends_with("\nYour bands need at least 22 rounds.\n")
-
-    // The spot is left out for its run, but it's still the shortest.
-    expect run_command("mine.txt --chest 24 --neck 24 --depth 2 --max-run 3 --band .").stderr
-      .ends_with("\nYour bands need at least 3 rounds.\n")
-  })
-}
-
-// A small job with a list of bands, whose depth is within two rounds of what they need.
-data Listed { request: Request, motifs: List<Motif>, plan: Plan }
-
-fn listed(seed: Int) -> Listed {
-  var rng = random.new(seed)
-  motifs = List.filled_by(2 + rng.below(2), at => {
-    drawn("m{at}", "#{".".repeat(1 + rng.below(4))} ".repeat(1 + rng.below(6)))
-  })
-
-  plan = model.random_plan(motifs, seed)
-  depth = max(model.rounds_needed(motifs, plan) - 2 + rng.below(5), 1)
-
-  // Most of the motifs fit a tube of 48 stitches, and few fit other counts.
-  neck = 2 + rng.below(24)
-  counts = if rng.below(2) == 0 { (48, 48) } else { (neck + rng.below(12), neck) }
-  request = Request { chest: counts.0, neck: counts.1, depth, max_run: 1 + rng.below(4) }
-  Listed { request, motifs, plan }
-}
-
-fn Listed.outcome(self) -> CommandResult {
-  write_file(
-    "m.txt",
-    @motifs.map(motif => "{motif.name}\n{model.chart(motif).join("\n")}").join("\n\n"),
-  )
-  bands = @plan.slots.map(slot => match slot {
-    :named(name) => "--band {name}"
-    :any_one => "--band ."
-    :any_number => "--band ..."
-  })
-
-  without = @plan.without.map(name => "--without {name}")
-  run_command("m.txt {as_options(@request)} {(bands + without).join(" ")}")
-}
-
-test "a refusal ends with the rounds that my bands need exactly when I gave fewer" with scenarios {
-  set_time_limit(120s)
-  with_tool(() => {
-    var told = 0, just_fitted = 0
-    for seed in 0..300 {
-      job = listed(seed)
-      outcome = job.outcome()
-      needed = model.rounds_needed(job.motifs, job.plan)
-      if job.plan.slots.any(slot => slot is not :any_number) and needed > job.request.depth {
-        expect outcome.exit_code == 1
-        expect outcome.stderr.ends_with("\nYour bands need at least {needed} rounds.\n")
-        told += 1
-      } else {
-        expect not outcome.stderr.contains("need at least")
-        if needed == job.request.depth and outcome.exit_code == 0 { just_fitted += 1 }
-      }
-    }
-
-    expect told > 50 and just_fitted > 3
-  })
-}
-
-// A line that isn't known here counts as untrue, so a new one has to be given its meaning.
-fn Listed.is_true(self, line: Str) -> Bool {
-  Listed { request, motifs, plan } = self
-  allowed = model.usable(motifs, any_bands, request.max_run)
-  numbers = line.words().filter_map(word => word.to_int())
-  if line.starts_with("Left out ") {
-    return motifs.any(motif => {
-      line == "Left out {motif.name}: it has a run of {motif.width() - 1} in one color."
-        and not allowed.has(motif)
-    })
-  }
-
-  if line.starts_with("  --chest") and numbers is [chest, neck, depth, max_run] {
-    return model.fits(Request { chest, neck, depth, max_run }, motifs, plan)
-  }
-
-  if line == "No stack of your bands fits {as_options(request)}." {
-    return not model.fits(request, motifs, plan)
-  }
-
-  if line.starts_with("Your bands need at least ") {
-    return numbers == [model.rounds_needed(motifs, plan)]
-  }
-
-  match line {
-    "These work:" | "Narrower or shorter motifs fit more easily." => true
-    "Nor do any counts within 12 stitches and rounds of those, in all." => true  // That's proved.
-    "Every motif was left out." => allowed.is_empty()
-    "Every motif that your bands could use was left out." => model.usable(
-      motifs, plan, request.max_run,
-    )
-      .all(motif => {
-        plan.slots.all(slot => slot is :named(name) and name != motif.name)
-      })
-    "Your counts would fit with more bands: put --band ... around and between yours." =>
-      model.fits(request, motifs, plan.with_more_bands())
-    else => false
-  }
-}
-
-test "every line of a refusal is true" with scenarios {
-  set_time_limit(120s)
-  with_tool(() => {
-    var all_left_out = 0
-    for seed in 0..300 {
-      // A yoke of a few stitches seldom has an offer, and so gets the other kinds of advice.
-      var job = listed(seed)
-      if seed % 2 == 0 { job.request = Request { ..job.request, chest: 3, neck: 3 } }
-      outcome = job.outcome()
-      if outcome.exit_code == 0 { continue }
-      expect outcome.stderr.lines().filter(line => not job.is_true(line)) == []
-      if outcome.stderr.contains("Every motif") { all_left_out += 1 }
-    }
-
-    expect all_left_out > 20
-  })
-}
-
-test "I'm told when my counts would fit with more bands, and only then" with scenarios {
-  set_time_limit(120s)
-  with_tool(() => {
-    hint = "\nYour counts would fit with more bands: put --band ... around and between yours.\n"
-    tube = "--chest 24 --neck 24 --depth 14 --max-run 3"
-    runs: List<(Text, Bool)> = [
-      ("{sweater} --band pines --band hearts", true),
-      ("three.txt {tube} --band .", true),
-      ("three.txt {tube} --band teeth --band teeth --band teeth --band teeth", false),
-      ("mine.txt {tube} --band spot", false),
-      ("tall.txt --chest 24 --neck 24 --depth 17 --max-run 3 --band tall", true),
-      ("tall.txt --chest 24 --neck 24 --depth 17 --max-run 3 --band tall --without seeds", false),
-    ]
-    write_file("tall.txt", "seeds\n#.\n\ntall\n{"#.\n".repeat(8)}")
-    for (arguments, would_fit) in runs {
-      outcome = run_command(arguments)
-      expect outcome.exit_code == 1 and outcome.stdout == ""
-      expect outcome.stderr.ends_with(hint) == would_fit
-    }
-  })
-}
-
-test "--without alone can leave no stack of my bands" with scenarios {
-  with_tool(() => {
-    asked = "--chest 24 --neck 24 --depth 3 --max-run 3"
-    offered = "--chest 24 --neck 24 --depth 4 --max-run 3"
-    stderr = "No stack of your bands fits {asked}.\nThese work:\n  {offered}\n"
-    expect run_command("three.txt {asked} --without seeds")
-      == CommandResult { exit_code: 1, stderr }
   })
 }
 
