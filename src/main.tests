@@ -1,6 +1,6 @@
 // These tests run the real main on a simulated machine. So do those in command/, which has a file
 // for each subject, and uses the helpers here.
-import server/scenarios { CommandResult, run_command }
+import server/scenarios { CommandResult, run_command, write_file }
 
 pub const sweater = "--chest 288 --neck 96 --depth 56 --max-run 5"
 
@@ -55,6 +55,29 @@ test "a knitter's own motifs are used, and she's told which were left out" with 
     expect outcome.exit_code == 0
     expect outcome.stdout.contains("Band 1, checks") and not outcome.stdout.contains("spot")
     expect outcome.stderr.starts_with("Left out spot: it has a run of 6 in one color.\n")
+  })
+}
+
+test "a collection can have a byte order mark, CRLF, comments and indents" with scenarios {
+  with_tool(() => {
+    hooks = "  hooks \r\n  ##.\r\n// the bottom row\r\n  #..\r\n"
+    write_file("m.txt", "\u{feff}// mine\r\n\r\n{hooks} \r\n\r\nspot\r\n..#..")
+    stdout = """
+      {heading("12 to 8 sts in 4 rounds, in 4 wedges")}
+      {cream_and_navy}
+
+      Round 1:   k12
+
+      Band 1, hooks: 4 repeats of 3 = 12 sts
+      Round 2:   (k2 MC, k1 CC) 4 times
+      Round 3:   (k1 MC, k2 CC) 4 times
+
+      Round 4:   (k1, k2tog) 4 times; 8 sts remain
+
+      """
+    stderr = "Left out spot: it has a run of 4 in one color.\nSaved yoke.svg and chart.svg\n"
+    expect run_command("m.txt --chest 12 --neck 8 --depth 4 --max-run 3")
+      == CommandResult { exit_code: 0, stdout, stderr }
   })
 }
 

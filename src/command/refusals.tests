@@ -19,7 +19,18 @@ test "counts are offered even if the run has to be longer too" with scenarios {
     outcome = run_command("blocks.txt --chest 46 --neck 40 --depth 6 --max-run 2")
     offered = "--chest 48 --neck 40 --depth 6 --max-run 3"
     expect run_command("blocks.txt {offered}").exit_code == 0
-    expect outcome.exit_code == 1 and outcome.stderr.ends_with("These work:\n  {offered}\n")
+    expect outcome.exit_code == 1 and outcome.stdout == ""
+    expect outcome.stderr.ends_with("These work:\n  {offered}\n")
+  })
+}
+
+test "counts that are far off are offered if no nearer ones work" with scenarios {
+  with_tool(() => {
+    write_file("m.txt", "wide\n{"#.".repeat(25)}\n")
+    asked = "--chest 160 --neck 160 --depth 5 --max-run 5"
+    offered = "--chest 208 --neck 160 --depth 5 --max-run 5"
+    stderr = "No stack of bands fits {asked}.\nThese work:\n  {offered}\n"
+    expect run_command("m.txt {asked}") == CommandResult { exit_code: 1, stderr }
   })
 }
 
@@ -65,6 +76,24 @@ test "I'm told that every motif was left out only if that's so" with scenarios {
       .ends_with("\nEvery motif that your bands could use was left out.\n")
     write_file("m.txt", "spot\n...#...\n")
     expect run_command("m.txt {tiny}").stderr.ends_with("\nEvery motif was left out.\n")
+  })
+}
+
+test "a refusal speaks of my bands if I gave a list, even ... alone" with scenarios {
+  with_tool(() => {
+    write_file("m.txt", "spot\n...#...\n")
+    job = "--chest 8 --neck 8 --depth 3 --max-run 3"
+    (list, bands, motifs) = each(
+      ("", "bands", "Every motif"),
+      ("--band ...", "your bands", "Every motif that your bands could use"),
+    )
+    stderr = """
+      Left out spot: it has a run of 6 in one color.
+      No stack of {bands} fits {job}.
+      {motifs} was left out.
+
+      """
+    expect run_command("m.txt {job} {list}") == CommandResult { exit_code: 1, stderr }
   })
 }
 

@@ -1,8 +1,10 @@
 // Saving the drawings: where they go, that they're replaced together, and that no other file is
 // touched.
 import file_trees
-import server/scenarios { read_file, run_command, write_file }
-import ../main { cream_and_navy, heading, mistake, pattern_for, sweater, with_tool }
+import server/scenarios { CommandResult, read_file, run_command, write_file }
+import ../main {
+  cream_and_navy, cream_navy_and_rust, heading, mistake, pattern_for, sweater, with_tool,
+}
 
 const first_yoke = "--chest 24 --neck 24 --depth 3 --max-run 5"
 const second_yoke = "--chest 32 --neck 32 --depth 3 --max-run 5"
@@ -17,12 +19,57 @@ test "the drawings are saved in the folder and colors that were asked for" with 
   })
 }
 
+test "I'm told where the drawings were saved" with scenarios {
+  with_tool(() => {
+    write_file("m.txt", "hooks\n##..\n#...\n\ndots\n.#.\n")
+    job = "m.txt --chest 50 --neck 37 --depth 8 --max-run 3 --band hooks --band dots"
+    stdout = """
+      {heading("50 to 37 sts in 8 rounds, in 4 wedges")}
+      {cream_navy_and_rust}
+
+      Round 1:   (k12, k2tog, k11) 2 times; 48 sts remain
+      Round 2:   k48
+
+      Band 1, hooks: 12 repeats of 4 = 48 sts
+      Round 3:   (k3 MC, k1 CC1) 12 times
+      Round 4:   (k2 MC, k2 CC1) 12 times
+
+      Round 5:   k48
+
+      Band 2, dots: 16 repeats of 3 = 48 sts
+      Round 6:   (k1 MC, k1 CC2, k1 MC) 16 times
+
+      Round 7:   (k2, k2tog, k2) 8 times; 40 sts remain
+      Round 8:   k6, k2tog, k11, k2tog, k11, k2tog, k6; 37 sts remain
+
+      """
+    stderr = "Saved new/inner/yoke.svg and new/inner/chart.svg\n"
+    expect run_command("{job} --out new/inner") == CommandResult { exit_code: 0, stdout, stderr }
+    for name in ["yoke.svg", "chart.svg"] {
+      expect read_file("new/inner/{name}")?.contains("50 to 37 sts in 8 rounds") == true
+    }
+  })
+}
+
 test "the collection is never saved over" with scenarios {
   with_tool(() => {
     name = each("yoke.svg", "chart.svg")
-    write_file(name, "checks\n#.\n.#\n")
-    expect run_command("{name} {sweater}") == mistake("a drawing would be saved over {name}")
-    expect read_file(name) == "checks\n#.\n.#\n"
+    (collection, job) = each(
+      ("checks\n#.\n.#\n", sweater),
+      ("seeds\n#.\n", "--chest 24 --neck 24 --depth 3 --max-run 3"),
+    )
+    write_file(name, collection)
+    expect run_command("{name} {job}") == mistake("a drawing would be saved over {name}")
+    expect read_file(name) == collection
+  })
+}
+
+test "the collection is left as it was if I give it as the folder" with scenarios {
+  with_tool(() => {
+    write_file("m.txt", "seeds\n#.\n")
+    expect run_command("m.txt --chest 24 --neck 24 --depth 3 --max-run 3 --out m.txt")
+      == CommandResult { exit_code: 3, stderr: "yoke: \"m.txt\": it isn't a folder\n" }
+    expect read_file("m.txt") == "seeds\n#.\n"
   })
 }
 
