@@ -65,12 +65,12 @@ test "a yoke is designed whenever the model finds one" (job: Job) {
   _ = check_against_model(job.request(), job.motifs())
 }
 
-test "the same holds for evenly spread jobs" {
+test "the design agrees with the model on evenly spread jobs" {
   for job in model.jobs(400) { _ = check_against_model(job.request(), job.motifs()) }
 }
 
 // A stack that broke a rule would panic in lay_out, and no proof rules that out.
-test "the same holds for every tiny yoke" {
+test "the design agrees with the model on every tiny yoke" {
   set_time_limit(120s)
   collections: List<List<Motif>> = [
     [drawn("stripes", "# .")],
@@ -87,58 +87,57 @@ test "the same holds for every tiny yoke" {
   }
 }
 
-test "the same holds for a sweater, in any variation" (seed: Int, variation: Int) {
+test "the design agrees with the model on a sweater, in any variation" (seed: Int, variation: Int) {
   set_time_limit(120s)
   job = model.sweater(seed)
   _ = check_against_model(job.request, job.motifs, variation)
 }
 
-test "the model agrees on many sweaters that fit, and many that don't" {
-  set_time_limit(120s)
+// Checks a job for each seed, and that more than `margin` of them fit, and more than that don't.
+fn check_many(seeds: Size, margin: Int, check: fn(Int) -> Bool) {
   var fitting = 0
-  for seed in 0..500 {
-    job = model.sweater(seed)
-    if check_against_model(job.request, job.motifs, seed) { fitting += 1 }
+  for seed in 0..seeds {
+    if check(seed) { fitting += 1 }
   }
 
-  expect 125 < fitting < 375
+  expect margin < fitting < seeds - margin
+}
+
+test "the model agrees on many sweaters that fit, and many that don't" {
+  set_time_limit(120s)
+  check_many(500, margin: 125, seed => {
+    job = model.sweater(seed)
+    check_against_model(job.request, job.motifs, seed)
+  })
 }
 
 test "the model agrees on many small jobs with a list of bands" {
   set_time_limit(120s)
-  var fitting = 0
-  for seed, job in model.jobs(3000) {
-    plan = model.random_plan(job.motifs(), seed)
-    if check_against_model(job.request(), job.motifs(), seed, plan) { fitting += 1 }
-  }
-
-  expect 400 < fitting < 2600
+  jobs = model.jobs(3000)
+  check_many(jobs.size, margin: 400, seed => {
+    job = jobs[seed]
+    check_against_model(job.request(), job.motifs(), seed, model.random_plan(job.motifs(), seed))
+  })
 }
 
 test "the model agrees on many sweaters with a list of bands" {
   set_time_limit(120s)
-  var fitting = 0
-  for seed in 0..500 {
+  check_many(500, margin: 50, seed => {
     job = model.sweater(seed)
-    plan = model.random_plan(job.motifs, seed)
-    if check_against_model(job.request, job.motifs, seed, plan) { fitting += 1 }
-  }
-
-  expect 50 < fitting < 450
+    check_against_model(job.request, job.motifs, seed, model.random_plan(job.motifs, seed))
+  })
 }
 
 test "the model agrees on many sweaters with spaced motifs" {
   set_time_limit(120s)
-  var rng = random.new(1), fitting = 0
-  for seed in 0..500 {
+  var rng = random.new(1)
+  check_many(500, margin: 50, seed => {
     job = model.sweater(seed)
     request = Request { ..job.request, max_run: 5 + rng.below(12) }
     plan = model.random_plan(job.motifs, seed)
     spacing = Spacing.parse(job.motifs.map(motif => "{motif.name}={rng.below(13)}"), job.motifs)
-    if check_against_model(request, job.motifs, seed, plan, spacing) { fitting += 1 }
-  }
-
-  expect 50 < fitting < 450
+    check_against_model(request, job.motifs, seed, plan, spacing)
+  })
 }
 
 test "a motif whose run is too long only at its join is left out" {

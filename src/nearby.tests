@@ -175,12 +175,12 @@ test "every offer works, and is the nearest of its kind" {
   }
 }
 
-test "the same holds for any small job" (job: Job) {
+test "every offer for any small job works, and is the nearest of its kind" (job: Job) {
   set_time_limit(120s)
   if not model.fits(job.request(), job.motifs()) { check_offers(job.request(), job.motifs()) }
 }
 
-test "the same holds for sweaters" {
+test "every offer for a sweater works, and is the nearest of its kind" {
   set_time_limit(120s)
   var refused = 0
   for seed in 0..100 {
