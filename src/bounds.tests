@@ -1,5 +1,5 @@
-import ./model
 import ./plan { Plan }
+import ./random_jobs
 import ./routes { Routes }
 import ./samples { drawn }
 
@@ -15,8 +15,8 @@ test "no frame that has a stack is ruled out, and nearly all the others are" {
   set_time_limit(120s)
   var with_a_stack = 0, ruled_out = 0, searched_in_vain = 0
   for seed in 0..300 {
-    job = model.sweater(seed)
-    stages = model.random_plan(job.motifs, seed).stages
+    job = random_jobs.sweater(seed)
+    stages = random_jobs.plan_for(job.motifs, seed).stages
     likely = likely_frames(job.request, job.motifs, stages)
     for frame in stack.frames(job.request) {
       var routes = Routes(job.request, frame, job.motifs, stages)

@@ -1,6 +1,7 @@
 import ./collection
-import ./model { Job }
+import ./model
 import ./plan { any_bands }
+import ./random_jobs { Job }
 import ./samples { drawn }
 
 const sweater = Request { chest: 288, neck: 96, depth: 56, max_run: 5 }
@@ -66,7 +67,7 @@ test "a yoke is designed whenever the model finds one" (job: Job) {
 }
 
 test "the design agrees with the model on evenly spread jobs" {
-  for job in model.jobs(400) { _ = check_against_model(job.request(), job.motifs()) }
+  for job in random_jobs.small(400) { _ = check_against_model(job.request(), job.motifs()) }
 }
 
 // A stack that broke a rule would panic in lay_out, and no proof rules that out.
@@ -89,7 +90,7 @@ test "the design agrees with the model on every tiny yoke" {
 
 test "the design agrees with the model on a sweater, in any variation" (seed: Int, variation: Int) {
   set_time_limit(120s)
-  job = model.sweater(seed)
+  job = random_jobs.sweater(seed)
   _ = check_against_model(job.request, job.motifs, variation)
 }
 
@@ -106,25 +107,25 @@ fn check_many(seeds: Size, margin: Int, check: fn(Int) -> Bool) {
 test "the model agrees on many sweaters that fit, and many that don't" {
   set_time_limit(120s)
   check_many(500, margin: 125, seed => {
-    job = model.sweater(seed)
+    job = random_jobs.sweater(seed)
     check_against_model(job.request, job.motifs, seed)
   })
 }
 
 test "the model agrees on many small jobs with a list of bands" {
   set_time_limit(120s)
-  jobs = model.jobs(3000)
+  jobs = random_jobs.small(3000)
   check_many(jobs.size, margin: 400, seed => {
     job = jobs[seed]
-    check_against_model(job.request(), job.motifs(), seed, model.random_plan(job.motifs(), seed))
+    check_against_model(job.request(), job.motifs(), seed, random_jobs.plan_for(job.motifs(), seed))
   })
 }
 
 test "the model agrees on many sweaters with a list of bands" {
   set_time_limit(120s)
   check_many(500, margin: 50, seed => {
-    job = model.sweater(seed)
-    check_against_model(job.request, job.motifs, seed, model.random_plan(job.motifs, seed))
+    job = random_jobs.sweater(seed)
+    check_against_model(job.request, job.motifs, seed, random_jobs.plan_for(job.motifs, seed))
   })
 }
 
@@ -132,9 +133,9 @@ test "the model agrees on many sweaters with spaced motifs" {
   set_time_limit(120s)
   var rng = random.new(1)
   check_many(500, margin: 50, seed => {
-    job = model.sweater(seed)
+    job = random_jobs.sweater(seed)
     request = Request { ..job.request, max_run: 5 + rng.below(12) }
-    plan = model.random_plan(job.motifs, seed)
+    plan = random_jobs.plan_for(job.motifs, seed)
     spacing = Spacing.parse(job.motifs.map(motif => "{motif.name}={rng.below(13)}"), job.motifs)
     check_against_model(request, job.motifs, seed, plan, spacing)
   })

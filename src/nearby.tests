@@ -1,7 +1,8 @@
 import random
 import ./design
-import ./model { Job }
+import ./model
 import ./plan { any_bands }
+import ./random_jobs { Job }
 import ./samples { drawn }
 
 test "counts that a wide motif just misses" {
@@ -170,7 +171,7 @@ fn check_none_nearer(request: Request, motifs: [Motif], plan: Plan, limit: Int) 
 
 test "every offer works, and is the nearest of its kind" {
   set_time_limit(120s)
-  for job in model.jobs(300) {
+  for job in random_jobs.small(300) {
     if not model.fits(job.request(), job.motifs()) { check_offers(job.request(), job.motifs()) }
   }
 }
@@ -184,7 +185,7 @@ test "every offer for a sweater works, and is the nearest of its kind" {
   set_time_limit(120s)
   var refused = 0
   for seed in 0..100 {
-    job = model.sweater(seed)
+    job = random_jobs.sweater(seed)
     if model.fits(job.request, job.motifs) { continue }
     refused += 1
     check_offers(job.request, job.motifs)
@@ -196,9 +197,9 @@ test "every offer for a sweater works, and is the nearest of its kind" {
 test "every offer works with my bands, and is the nearest that does" {
   set_time_limit(120s)
   var refused = 0
-  for seed, job in model.jobs(120) {
+  for seed, job in random_jobs.small(120) {
     request = Request { ..job.request(), max_run: 4 + seed % 6 }
-    plan = model.random_plan(job.motifs(), seed)
+    plan = random_jobs.plan_for(job.motifs(), seed)
     if model.fits(request, job.motifs(), plan) { continue }
     refused += 1
     check_offers(request, job.motifs(), plan)
@@ -217,7 +218,7 @@ test "a motif that I named isn't mistaken for another of its size" {
 test "a knitter who's close to a yoke that fits gets an offer, however short her run" {
   set_time_limit(120s)
   var rng = random.new(1), refused = 0
-  for job in model.jobs(200) {
+  for job in random_jobs.small(200) {
     (good, motifs) = (job.request(), job.motifs())
     if not model.fits(good, motifs) { continue }
     neck = good.neck - rng.below(5)

@@ -1,5 +1,6 @@
-import ./model { Job }
+import ./model
 import ./plan { any_bands }
+import ./random_jobs { Job }
 import ./samples { drawn }
 
 test "a yoke needs a band, with a plain round on each side and at most four" {
@@ -23,7 +24,7 @@ test "a stack fits exactly when the model finds one" (job: Job) {
 
 test "the model agrees on many jobs that fit, and many that don't" {
   var fitting = 0
-  for job in model.jobs(1000) {
+  for job in random_jobs.small(1000) {
     fits = any_stack_fits(job.request(), job.motifs(), any_bands.stages)
     expect fits == model.fits(job.request(), job.motifs())
     if fits { fitting += 1 }
@@ -34,7 +35,7 @@ test "the model agrees on many jobs that fit, and many that don't" {
 
 test "the model agrees whether my bands fit" (job: Job, seed: Int) {
   (request, motifs) = (job.request(), job.motifs())
-  plan = model.random_plan(motifs, seed)
+  plan = random_jobs.plan_for(motifs, seed)
   expect any_stack_fits(request, motifs.filter(motif => plan.might_use(motif)), plan.stages)
     == model.fits(request, motifs, plan)
 }

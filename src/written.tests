@@ -1,8 +1,8 @@
 import random
 import ./collection
 import ./design
-import ./model { Job }
 import ./plan { any_bands }
+import ./random_jobs { Job }
 import ./request { Request }
 import ./samples { drawn, small_yoke }
 

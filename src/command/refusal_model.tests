@@ -5,6 +5,7 @@ import ../main { with_tool }
 import ../model
 import ../motif { Motif }
 import ../plan { Plan, any_bands }
+import ../random_jobs
 import ../request { Request }
 import ../samples { drawn }
 
@@ -17,7 +18,7 @@ fn listed(seed: Int) -> Listed {
     drawn("m{at}", "#{".".repeat(1 + rng.below(4))} ".repeat(1 + rng.below(6)))
   })
 
-  plan = model.random_plan(motifs, seed)
+  plan = random_jobs.plan_for(motifs, seed)
   depth = max(model.rounds_needed(motifs, plan) - 2 + rng.below(5), 1)
 
   // Most of the motifs fit a tube of 48 stitches, and few fit other counts.
