@@ -93,8 +93,7 @@ pub fn design(
     }
   }
 
-  allowed = spacing.applied_to(originals)
-    .filter(motif => plan.might_use(motif) and motif.is_allowed(request.max_run))
+  allowed = spacing.applied_to(originals).filter(motif => plan.can_use(motif, request.max_run))
   motifs = allowed.map(motif => motif.centered())
   proof fitting.replacements_fit(request, motifs, allowed, plan.stages)
   proof fitting.replacements_fit(request, allowed, motifs, plan.stages)

@@ -116,7 +116,7 @@ fn no_fit_message(options: Options, request: Request, motifs: [Motif], plan: Pla
   offers = nearby.workable(request, motifs, plan)
   advice = if not offers.is_empty() {
     "These work:{offers.map(offer => "\n  {as_options(offer)}").join("")}"
-  } else if motifs.any(motif => plan.might_use(motif) and motif.is_allowed(request.max_run)) {
+  } else if motifs.any(motif => plan.can_use(motif, request.max_run)) {
     """
       Nor do any counts within {nearby.close} stitches and rounds of those, in all.
       Narrower or shorter motifs fit more easily.
@@ -208,7 +208,7 @@ fn run(options: Options) {
   spacing = read_spacing(options, originals)
   motifs = spacing.applied_to(originals)
   for motif in motifs {
-    if plan.might_use(motif) and not motif.is_allowed(max_run) {
+    if plan.leaves_out(motif, max_run) {
       io.print_error("Left out {motif.name}: it has a run of {motif.longest_run()} in one color.")
     }
   }

@@ -94,7 +94,7 @@ fn allowed_sizes(collection: [Motif], plan: Plan, max_run: Stitches) -> List<Mot
     }
   }
 
-  var motifs = collection.filter(motif => plan.might_use(motif) and motif.is_allowed(max_run))
+  var motifs = collection.filter(motif => plan.can_use(motif, max_run))
   spec allowed = motifs
   motifs.sort_by(motif => kind(motif, plan.stages))
   motifs.dedup_by(motif => kind(motif, plan.stages))

@@ -2,6 +2,7 @@
 part proofs/plan
 
 import ./motif { Motif }
+import ./request { Stitches }
 import ./yoke { Yoke, bands_in, is_well_spaced, rounds_below }
 
 // One entry in her list of bands.
@@ -102,6 +103,16 @@ pub const any_bands: Plan = Plan([:any_number], [])
 pub fn Plan.might_use(self, motif: Motif) -> Bool {
   not @without.has(motif.name)
     and (@slots.has(:named(motif.name)) or @slots.any(slot => slot is not :named(_)))
+}
+
+// Whether a band may be of this motif, if it fits.
+pub fn Plan.can_use(self, motif: Motif, max_run: Stitches) -> Bool {
+  @might_use(motif) and motif.is_allowed(max_run)
+}
+
+// Whether only an overlong run keeps the motif from being used.
+pub fn Plan.leaves_out(self, motif: Motif, max_run: Stitches) -> Bool {
+  @might_use(motif) and not motif.is_allowed(max_run)
 }
 
 pub spec fn Plan.is_followed_by(self, bands: [Motif]) -> Bool {

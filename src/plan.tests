@@ -38,6 +38,18 @@ test "a motif might be used if it's named, or if there's an open place and it is
   expect usable("c .", without: "a") == "b c" and usable("... c") == "a b c"
 }
 
+test "a motif that might be used either can be, or is left out for its run" {
+  spot = drawn("a", "#...")
+  (bands, max_run, can_use, is_left_out) = each(
+    ("a", 3, true, false),
+    ("a", 2, false, true),
+    ("b", 3, false, false),
+    ("b", 2, false, false),
+  )
+  expect parsed(bands).can_use(spot, max_run) == can_use
+  expect parsed(bands).leaves_out(spot, max_run) == is_left_out
+}
+
 test "mistakes are refused" {
   expect parsed("a B") fails :unknown("B")
   expect parsed("..") fails :unknown("..")
