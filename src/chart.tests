@@ -1,5 +1,4 @@
-import ./design
-import ./plan { any_bands }
+import ./design { designed }
 import ./request { Request }
 import ./samples { drawn, small_yoke }
 
@@ -32,14 +31,14 @@ test "a round that differs from wedge to wedge is written out" {
 
 test "a motif's name can't break the drawing" {
   request = Request { chest: 24, neck: 24, depth: 3, max_run: 5 }
-  yoke = design.design(request, [drawn("<b> & co", "#.")], any_bands, 1) else panic("no stack fits")
+  yoke = designed(request, [drawn("<b> & co", "#.")]) else panic("no stack fits")
   expect draw(yoke, Palette()).contains("&lt;b&gt; &amp; co: 12 repeats of 2 = 24 sts")
 }
 
 test "a name that reads from right to left is set apart in its label, but not in the words" {
   name = each("כוכב", "نجمة")
   request = Request { chest: 8, neck: 8, depth: 4, max_run: 3 }
-  yoke = design.design(request, [drawn(name, "#. .#")], any_bands, 1) else panic("no stack fits")
+  yoke = designed(request, [drawn(name, "#. .#")]) else panic("no stack fits")
   expect written.pattern(yoke, Palette()).contains("\nBand 1, {name}: 4 repeats of 2 = 8 sts\n")
   expect draw(yoke, Palette()).contains(">\u{2068}{name}\u{2069}: 4 repeats of 2 = 8 sts<")
 }

@@ -2,15 +2,14 @@
 // place, but not which motifs came before. So this keeps the most promising drafts, a band at a
 // time, and charges them for repeating themselves. Every draft can be finished, so none is a dead
 // end.
-import random
 import ./bounds
 import ./fitting { Course, can_finish, can_go_on, fits, fits_in, has_a_stack, is_made_from, usable }
 import ./motif { Motif, floats_past, is_turn_of }
 import ./plan { Plan, Stage, completes, reaches }
 import ./request { Request }
 import ./routes { Choice, Place, Routes, is_a_move, is_good_for_a_gap }
-import ./spacing { Spacing, as_drawn }
 import ./stack { Frame, Stack, Tier, motifs_of }
+import ./taste { Taste }
 import ./yoke { Yoke, bands_in }
 
 const drafts_kept = 60
@@ -29,9 +28,6 @@ const wedge_stitch_cost = 0.25
 // A round that takes up odd stitches can't be charted, so wedges that need none are preferred.
 const odd_round_cost = 3.5
 
-// A variation dislikes each motif by up to this much.
-const dislike_cost = 3.0
-
 // A stack up to the top of its last band.
 data Draft { tiers: List<Tier>, end: Place, cost: F64 }
 
@@ -40,15 +36,8 @@ data Offer { draft: Size, tier: Tier, choice: Choice, cost: F64 }
 
 data Finished { stack: Stack, cost: F64 }
 
-// Returns none if no stack both fits and follows the plan. Each variation favors different motifs.
-pub fn design(
-  request: Request,
-  originals: [Motif],
-  plan: Plan,
-  variation: Int,
-  spacing: Spacing = as_drawn,
-) -> Yoke? {
-  spec collection = spacing.applied_to(originals)
+// Returns none if no stack both fits and follows the plan.
+pub fn design(request: Request, collection: [Motif], plan: Plan, taste: Taste) -> Yoke? {
   claim (result is not none) == has_a_stack(request, collection, plan)
 
   // It gives up only if no yoke that keeps the rules can be made from the motifs that are allowed.
@@ -72,7 +61,7 @@ pub fn design(
   claim if result is some(yoke) { yoke.request == request }
   claim if result is some(yoke) { plan.is_followed_by(bands_in(yoke.sections)) }
 
-  // Every band is one of the knitter's own motifs as she spaced it, stitch for stitch.
+  // Every band is one of the knitter's motifs, stitch for stitch.
   claim if result is some(yoke) {
     every section in yoke.sections {
       if section is :band(band) {
@@ -81,19 +70,7 @@ pub fn design(
     }
   }
 
-  // So no band goes without its space, has it twice or gets another's.
-  claim if result is some(yoke) {
-    every section in yoke.sections {
-      if section is :band(band) {
-        any motif in originals {
-          motif.name == band.motif.name
-            and band.motif.width() == motif.width() + (spacing.by_name.get(motif.name) else 0)
-        }
-      }
-    }
-  }
-
-  allowed = spacing.applied_to(originals).filter(motif => plan.can_use(motif, request.max_run))
+  allowed = collection.filter(motif => plan.can_use(motif, request.max_run))
   motifs = allowed.map(motif => motif.centered())
   proof fitting.replacements_fit(request, motifs, allowed, plan.stages)
   proof fitting.replacements_fit(request, allowed, motifs, plan.stages)
@@ -116,7 +93,7 @@ pub fn design(
     plan.admits(bands_in(yoke.sections))
   }
 
-  dislikes = dislikes_for(motifs, originals, request.max_run, variation)
+  dislikes = motifs.map(motif => taste.dislike(motif))
   best = try best_stack(request, motifs, plan.stages, dislikes)
   proof plan.admits_only(motifs_of(best.stack.tiers, motifs))
 
@@ -133,23 +110,6 @@ spec fn is_one_of(band: Motif, collection: [Motif], max_run: Int) -> Bool {
       and motif.height() == band.height()
       and every row in motif.rows { not floats_past(row, max_run) }
   }
-}
-
-// Returns one for each of `motifs`. They're dealt to the collection as it was drawn, first to those
-// with no overlong run, so that ruling one out or spacing it doesn't change what a variation thinks
-// of the others.
-fn dislikes_for(motifs: [Motif], originals: [Motif], max_run: Int, variation: Int) -> List<F64> {
-  var rng = random.new(variation), by_name = Map<Text, F64>()
-  for motif in originals {
-    if motif.is_allowed(max_run) { by_name[motif.name] = dislike_cost * rng.float() }
-  }
-
-  // Spacing can let one of the rest in, by parting its run.
-  for motif in originals {
-    if not by_name.has(motif.name) { by_name[motif.name] = dislike_cost * rng.float() }
-  }
-
-  motifs.map(motif => by_name.get(motif.name) else panic("every motif is from the collection"))
 }
 
 fn best_stack(request: Request, motifs: [Motif], stages: [Stage], dislikes: [F64]) -> Finished? {

@@ -1,10 +1,24 @@
+import random
 import ./collection
 import ./model
-import ./plan { any_bands }
 import ./random_jobs { Job }
-import ./samples { drawn }
+import ./samples { any_bands, drawn }
+import ./spacing { Spacing }
 
 const sweater = Request { chest: 288, neck: 96, depth: 56, max_run: 5 }
+
+const as_drawn: Spacing = Spacing { by_name: Map() }
+
+// Designs a yoke as the command does, from the motifs as they were drawn.
+pub fn designed(
+  request: Request,
+  motifs: [Motif],
+  plan: Plan = any_bands,
+  variation: Int = 1,
+  spacing: Spacing = as_drawn,
+) -> Yoke? {
+  design(request, spacing.applied_to(motifs), plan, Taste(variation, motifs, request.max_run))
+}
 
 fn band_names(yoke: Yoke) -> List<Text> {
   yoke.sections.filter_map(section => if section is :band(band) { band.motif.name } else { none })
@@ -17,7 +31,7 @@ fn names_for(
   plan: Plan = any_bands,
   spacing: Spacing = as_drawn,
 ) -> List<Text> {
-  band_names(design(request, motifs, plan, variation, spacing) else panic("no stack fits"))
+  band_names(designed(request, motifs, plan, variation, spacing) else panic("no stack fits"))
 }
 
 // Checks the shape by README.md's words, without Yoke's own rules. Returns whether a stack fits.
@@ -28,7 +42,7 @@ fn check_against_model(
   plan: Plan = any_bands,
   spacing: Spacing = as_drawn,
 ) -> Bool {
-  found = design(request, motifs, plan, variation, spacing)
+  found = designed(request, motifs, plan, variation, spacing)
   redrawn = motifs.map(motif => {
     if spacing.by_name.get(motif.name) is some(dots) { model.redrawn(motif, dots) } else { motif }
   })
@@ -146,7 +160,7 @@ test "a motif whose run is too long only at its join is left out" {
   request = Request { chest: 120, neck: 80, depth: 20, max_run: 4 }
   expect names_for(request, motifs, 1).has("spot")
   expect not names_for(Request { ..request, max_run: 3 }, motifs, 1).has("spot")
-  expect design(Request { ..request, max_run: 3 }, motifs[..1], any_bands, 1) is none
+  expect designed(Request { ..request, max_run: 3 }, motifs[..1]) is none
 }
 
 test "with motifs to spare, none is used twice, and variations differ" {
@@ -215,12 +229,12 @@ test "spacing a motif that's ruled out has no effect, whatever it does to its ru
 
 test "a motif that was drawn off center is lined up" {
   request = Request { chest: 24, neck: 24, depth: 3, max_run: 5 }
-  yoke = design(request, [drawn("spot", "...#..")], any_bands, 1) else panic("no stack fits")
+  yoke = designed(request, [drawn("spot", "...#..")]) else panic("no stack fits")
   :band(band) = yoke.sections[1] else panic("the second round is the band")
   expect band.motif == drawn("spot", "..#...")
 }
 
 test "wedges that divide both counts are preferred" {
-  yoke = design(sweater, collection.built_in, any_bands, each(1..=3)) else panic("no stack fits")
+  yoke = designed(sweater, collection.built_in, any_bands, each(1..=3)) else panic("no stack fits")
   expect sweater.chest % yoke.wedges == 0 and sweater.neck % yoke.wedges == 0
 }

@@ -14,6 +14,7 @@ import ./picture
 import ./plan { Plan }
 import ./request { Request, Rounds, Stitches }
 import ./spacing { Spacing }
+import ./taste { Taste }
 import ./written
 import ./yoke { Yoke }
 
@@ -195,6 +196,20 @@ fn in_turn(folder: io.Folder, save: fn() fails io.Error) {
 }
 
 fn run(options: Options) {
+  // The yoke is designed from the knitter's own motifs, as she spaced them.
+  claim before design.design(_, designed_from, _, _) {
+    any read_motifs returned drawn {
+      any read_spacing returned spacing { designed_from == spacing.applied_to(drawn) }
+    }
+  }
+
+  // So no band goes without its space, has it twice or gets another's.
+  claim before written.pattern(printed, _) {
+    any read_motifs returned drawn {
+      any read_spacing returned spacing { has_its_spaces(printed, drawn, spacing) }
+    }
+  }
+
   Options { chest, neck, depth, max_run, .. } = options
   request = Request { chest, neck, depth, max_run }
   palette = Palette(options.main, options.contrast) catch clash {
@@ -205,18 +220,31 @@ fn run(options: Options) {
 
   originals = read_motifs(options.motifs)
   plan = read_plan(options, originals)
-  spacing = read_spacing(options, originals)
-  motifs = spacing.applied_to(originals)
+  taste = Taste(options.variation, originals, max_run)
+
+  // From here on, there are only the motifs as the knitter spaced them.
+  motifs = read_spacing(options, originals).applied_to(originals)
   for motif in motifs {
     if plan.leaves_out(motif, max_run) {
       io.print_error("Left out {motif.name}: it has a run of {motif.longest_run()} in one color.")
     }
   }
 
-  yoke = design.design(request, originals, plan, options.variation, spacing)
+  yoke = design.design(request, motifs, plan, taste)
     else fail Failure.no_fit(no_fit_message(options, request, motifs, plan))
   save_drawings(options, yoke, palette) catch io.Error(e) { fail Failure.not_written("{e}") }
   io.write_stdout(written.pattern(yoke, palette)) catch e { fail Failure.not_written("{e}") }
+}
+
+spec fn has_its_spaces(yoke: Yoke, originals: [Motif], spacing: Spacing) -> Bool {
+  every section in yoke.sections {
+    if section is :band(band) {
+      any motif in originals {
+        motif.name == band.motif.name
+          and band.motif.width() == motif.width() + (spacing.by_name.get(motif.name) else 0)
+      }
+    }
+  }
 }
 
 fn main() -> u8 {

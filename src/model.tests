@@ -1,9 +1,9 @@
 // A slow, plain statement of when a stack fits, written from README.md's words. It follows every
 // possible yoke a round at a time, and uses nothing of the search's.
 import ./motif { Motif }
-import ./plan { Plan, Slot, any_bands }
+import ./plan { Plan, Slot }
 import ./request { Request }
-import ./samples { drawn }
+import ./samples { any_bands, drawn }
 
 // A yoke so far: its rounds and stitches, how many plain rounds it ends with, and how many entries
 // of the knitter's list it's done with.

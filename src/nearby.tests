@@ -1,14 +1,13 @@
 import random
-import ./design
+import ./design { designed }
 import ./model
-import ./plan { any_bands }
 import ./random_jobs { Job }
-import ./samples { drawn }
+import ./samples { any_bands, drawn }
 
 test "counts that a wide motif just misses" {
   motifs = [drawn("wide", "#.#.#.#.#.#. .#.#.#.#.#.#"), drawn("long runs", "#...")]
   request = Request { chest: 46, neck: 40, depth: 6, max_run: 2 }
-  expect design.design(request, motifs, any_bands, 1) is none
+  expect designed(request, motifs) is none
   expect workable(request, motifs, any_bands)
     == [Request { ..request, chest: 48 }, Request { ..request, max_run: 3 }]
 }
@@ -61,7 +60,7 @@ fn check_offers(request: Request, motifs: [Motif], plan: Plan = any_bands) {
   offers = workable(request, motifs, plan)
   expect Set.of(offers).size == offers.size
   for offer in offers {
-    expect model.fits(offer, motifs, plan) and design.design(offer, motifs, plan, 1) is not none
+    expect model.fits(offer, motifs, plan) and designed(offer, motifs, plan) is not none
   }
 
   counts = offers.filter(

@@ -96,9 +96,6 @@ pub fn Plan.new(slots: [Slot], without: [Text]) -> Plan {
   Plan { slots, without, stages }
 }
 
-// The plan of a knitter who leaves it all to the program.
-pub const any_bands: Plan = Plan([:any_number], [])
-
 // Whether the motif has a place in the plan, whatever its size and its runs.
 pub fn Plan.might_use(self, motif: Motif) -> Bool {
   not @without.has(motif.name)

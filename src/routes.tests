@@ -1,7 +1,6 @@
 import ./model
-import ./plan { any_bands }
 import ./random_jobs { Job }
-import ./samples { drawn }
+import ./samples { any_bands, drawn }
 
 test "a yoke needs a band, with a plain round on each side and at most four" {
   motifs = [drawn("tall", "#. .# #. .# #. .# #. .#")]

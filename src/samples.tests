@@ -1,6 +1,7 @@
-// Small motifs and yokes that several modules' tests share.
+// Small motifs, plans and yokes that several modules' tests share.
 import ./collection
 import ./motif { Motif }
+import ./plan { Plan }
 import ./request { Request }
 import ./yoke { Band, Plain, Section, Yoke }
 
@@ -9,6 +10,9 @@ pub fn drawn(name: Str, chart: Str) -> Motif {
   motifs = collection.parse("{name}\n{chart.replace(" ", "\n")}") catch _ { panic("a bad sample") }
   motifs[0]
 }
+
+// The plan of a knitter who leaves it all to the program.
+pub const any_bands: Plan = Plan([:any_number], [])
 
 pub fn plain(before: Int, after: Int) -> Section { :plain(Plain { before, after }) }
 

@@ -3,9 +3,6 @@ import ./motif { Motif, Space, is_spaced_by }
 
 pub data Spacing { by_name: Map<Text, Space> }
 
-// Leaves every motif as it was drawn.
-pub const as_drawn: Spacing = Spacing { by_name: Map() }
-
 pub type Mistake = malformed(Text) | unknown(Text) | twice(Text)
 
 // Takes the NAME=N of each --space.

@@ -9,7 +9,7 @@ fn widths(words: [Text]) -> List<Int> {
 test "only the motifs that are named are spaced" {
   expect Spacing.parse(["b c=2", "a=1"], motifs()).applied_to(motifs())
     == [drawn("a", ".#."), drawn("a=1", "#."), drawn("b c", "..#.")]
-  expect as_drawn.applied_to(motifs()) == motifs()
+  expect Spacing.parse([], motifs()).applied_to(motifs()) == motifs()
 }
 
 test "the name is all that comes before the last =" {

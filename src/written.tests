@@ -1,7 +1,6 @@
 import random
 import ./collection
-import ./design
-import ./plan { any_bands }
+import ./design { designed }
 import ./random_jobs { Job }
 import ./request { Request }
 import ./samples { drawn, small_yoke }
@@ -116,14 +115,14 @@ fn carry(yarn: u8, lines: [Str], max_run: Int) {
 fn overlong_run(request: Request, letter: Str) -> Text { letter.repeat(request.max_run + 1) }
 
 test "following the words knits a small yoke" (job: Job) {
-  yoke = design.design(job.request(), job.motifs(), any_bands, 1) else return
+  yoke = designed(job.request(), job.motifs()) else return
   knit(job.request(), pattern(yoke, Palette()))
 }
 
 test "following the words knits a sweater" {
   (chest, neck, depth) = each((288, 96, 56), (293, 97, 51), (160, 72, 30))
   request = Request { chest, neck, depth, max_run: each(2, 3, 5) }
-  yoke = design.design(request, collection.built_in, any_bands, 1) else panic("no stack fits")
+  yoke = designed(request, collection.built_in) else panic("no stack fits")
   knit(request, pattern(yoke, Palette()))
 }
 
@@ -149,6 +148,6 @@ test "following the words knits any motif, with the shortest run that allows it"
     max_run: max(motif.longest_run(), 1),
   }
 
-  yoke = design.design(request, [motif], any_bands, 1) else panic("no stack fits")
+  yoke = designed(request, [motif]) else panic("no stack fits")
   knit(request, pattern(yoke, Palette()))
 }

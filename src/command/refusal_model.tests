@@ -4,10 +4,10 @@ import server/scenarios { CommandResult, run_command, write_file }
 import ../main { with_tool }
 import ../model
 import ../motif { Motif }
-import ../plan { Plan, any_bands }
+import ../plan { Plan }
 import ../random_jobs
 import ../request { Request }
-import ../samples { drawn }
+import ../samples { any_bands, drawn }
 
 // A small job with a list of bands, whose depth is within two rounds of what they need.
 data Listed { request: Request, motifs: List<Motif>, plan: Plan }
