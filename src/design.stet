@@ -2,10 +2,12 @@
 // place, but not which motifs came before. So this keeps the most promising drafts, a band at a
 // time, and charges them for repeating themselves. Every draft can be finished, so none is a dead
 // end.
+part proofs/design
+
 import ./bounds
-import ./fitting { Course, can_finish, can_go_on, fits, fits_in, has_a_stack, is_made_from, usable }
+import ./fitting { Course, can_finish, can_go_on, fits, fits_in, has_a_stack, usable }
 import ./motif { Motif, floats_past, is_turn_of }
-import ./plan { Plan, Stage, completes, reaches }
+import ./plan { Plan, Stage, reaches }
 import ./request { Request }
 import ./routes { Choice, Place, Routes, is_a_move, is_good_for_a_gap }
 import ./stack { Frame, Stack, Tier, motifs_of }
@@ -40,22 +42,11 @@ data Finished { stack: Stack, cost: F64 }
 pub fn design(request: Request, collection: [Motif], plan: Plan, taste: Taste) -> Yoke? {
   claim (result is not none) == has_a_stack(request, collection, plan)
 
-  // It gives up only if no yoke that keeps the rules can be made from the motifs that are allowed.
+  // The knitter is refused only if no yoke that keeps the rules can be made as she asked.
   claim every yoke: Yoke {
-    if yoke.request == request
-        and is_made_from(yoke, usable(collection, plan, request.max_run), plan.stages)
-        and completes(bands_in(yoke.sections), plan.stages, 0) {
-      result is not none
-    }
-  }
-
-  // The same, in the knitter's own terms: her bands are refused only if they can't fit.
-  claim every yoke: Yoke {
-    if yoke.request == request
-        and plan.is_followed_by(bands_in(yoke.sections))
-        and every band in bands_in(yoke.sections) { is_one_of(band, collection, request.max_run) } {
-      result is not none
-    }
+    if yoke.request == request and is_as_asked(yoke, collection, plan) { result is not none }
+  } by {
+    has_a_stack_if_knittable(yoke, collection, plan)
   }
 
   claim if result is some(yoke) { yoke.request == request }
@@ -70,46 +61,37 @@ pub fn design(request: Request, collection: [Motif], plan: Plan, taste: Taste) -
     }
   }
 
+  motifs = motifs_to_stack(request, collection, plan)
+  best = try best_stack(request, motifs, plan.stages, motifs.map(motif => taste.dislike(motif)))
+  proof plan.admits_only(motifs_of(best.stack.tiers, motifs))
+  best.stack.lay_out(request, motifs)
+}
+
+// Whether the bands follow the plan, and each has the name and size of a motif with no overlong
+// run, however it's turned.
+spec fn is_as_asked(yoke: Yoke, collection: [Motif], plan: Plan) -> Bool {
+  plan.is_followed_by(bands_in(yoke.sections)) and every band in bands_in(yoke.sections) {
+    any motif in collection {
+      motif.name == band.name
+        and motif.width() == band.width()
+        and motif.height() == band.height()
+        and every row in motif.rows { not floats_past(row, yoke.request.max_run) }
+    }
+  }
+}
+
+// The motifs that can be used, each turned to line up with the others.
+fn motifs_to_stack(request: Request, collection: [Motif], plan: Plan) -> List<Motif> {
+  claim fits(request, result, plan.stages) == has_a_stack(request, collection, plan)
+  claim every turned in result {
+    not plan.without.has(turned.name) and any motif in collection { is_turn_of(turned, motif) }
+  }
+
   allowed = collection.filter(motif => plan.can_use(motif, request.max_run))
   motifs = allowed.map(motif => motif.centered())
   proof fitting.replacements_fit(request, motifs, allowed, plan.stages)
   proof fitting.replacements_fit(request, allowed, motifs, plan.stages)
-  prove every yoke: Yoke {
-    if is_made_from(yoke, allowed, plan.stages)
-        and completes(bands_in(yoke.sections), plan.stages, 0) {
-      fits(yoke.request, allowed, plan.stages)
-    }
-  } by {
-    fitting.no_yoke_is_missed(yoke, allowed, plan.stages)
-  }
-
-  prove every yoke: Yoke {
-    if plan.is_followed_by(bands_in(yoke.sections))
-        and every band in bands_in(yoke.sections) { is_one_of(band, collection, request.max_run) } {
-      is_made_from(yoke, allowed, plan.stages)
-        and completes(bands_in(yoke.sections), plan.stages, 0)
-    }
-  } by {
-    plan.admits(bands_in(yoke.sections))
-  }
-
-  dislikes = motifs.map(motif => taste.dislike(motif))
-  best = try best_stack(request, motifs, plan.stages, dislikes)
-  proof plan.admits_only(motifs_of(best.stack.tiers, motifs))
-
-  // Turning a motif keeps its name, so none of these is ruled out.
-  prove every motif in motifs { not plan.without.has(motif.name) }
-  best.stack.lay_out(request, motifs)
-}
-
-// Whether a band has the name and size of a motif with no overlong run, however it's turned.
-spec fn is_one_of(band: Motif, collection: [Motif], max_run: Int) -> Bool {
-  any motif in collection {
-    motif.name == band.name
-      and motif.width() == band.width()
-      and motif.height() == band.height()
-      and every row in motif.rows { not floats_past(row, max_run) }
-  }
+  motifs
 }
 
 fn best_stack(request: Request, motifs: [Motif], stages: [Stage], dislikes: [F64]) -> Finished? {
@@ -153,25 +135,6 @@ fn best_stack(request: Request, motifs: [Motif], stages: [Stage], dislikes: [F64
   }
 
   best
-}
-
-spec fn can_all_be_finished(drafts: [Draft], course: Course) -> Bool {
-  every draft in drafts {
-    is_good_for_a_gap(course, draft.end)
-      and reaches(motifs_of(draft.tiers, course.motifs), course.stages, draft.end.stage)
-  }
-}
-
-// Whether the stack, if there is one, has been through every stage.
-spec fn is_complete(best: Finished?, motifs: [Motif], stages: [Stage]) -> Bool {
-  found = best else return true
-  reaches(motifs_of(found.stack.tiers, motifs), stages, stages.size - 1)
-}
-
-spec fn is_a_next_band(offer: Offer, drafts: [Draft], course: Course) -> Bool {
-  offer.draft < drafts.size
-    and offer.tier.motif == offer.choice.motif
-    and is_a_move(course, drafts[offer.draft].end.stage, offer.choice)
 }
 
 fn improves(best: Finished?, cost: F64) -> Bool { best.map(found => cost < found.cost) else true }
