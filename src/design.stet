@@ -33,8 +33,8 @@ const odd_round_cost = 3.5
 // A stack up to the top of its last band.
 data Draft { tiers: List<Tier>, end: Place, cost: F64 }
 
-// A band that could go on a draft. `cost` is the whole draft's with it.
-data Offer { draft: Size, tier: Tier, choice: Choice, cost: F64 }
+// A band to try on top of a draft. `cost` is the whole draft's with it.
+data Trial { draft: Size, tier: Tier, choice: Choice, cost: F64 }
 
 data Finished { stack: Stack, cost: F64 }
 
@@ -122,15 +122,15 @@ fn best_stack(request: Request, motifs: [Motif], stages: [Stage], dislikes: [F64
       invariant best is not none or drafts.size > 0
 
       finish(edit routes, frame, drafts, edit best)
-      var offers = offers_for(edit routes, drafts, motifs, stages, dislikes)
-      prove best is not none or offers.size > 0 by {
+      var trials = trials_for(edit routes, drafts, motifs, stages, dislikes)
+      prove best is not none or trials.size > 0 by {
         prove is_good_for_a_gap(routes.course(), drafts[0].end)
       }
 
-      offers.retain(offer => improves(best, offer.outlook()))
-      prove best is not none or offers.size > 0
-      offers.sort_by(offer => offer.outlook())
-      drafts = offers.first_items(drafts_kept).map(offer => offer.applied_to(drafts[offer.draft]))
+      trials.retain(trial => improves(best, trial.outlook()))
+      prove best is not none or trials.size > 0
+      trials.sort_by(trial => trial.outlook())
+      drafts = trials.first_items(drafts_kept).map(trial => trial.applied_to(drafts[trial.draft]))
     }
   }
 
@@ -170,42 +170,42 @@ fn finish(edit routes: Routes, frame: Frame, drafts: [Draft], edit best: Finishe
   }
 }
 
-fn offers_for(
+fn trials_for(
   edit routes: Routes,
   drafts: [Draft],
   motifs: [Motif],
   stages: [Stage],
   dislikes: [F64],
-) -> List<Offer> {
+) -> List<Trial> {
   proved require can_all_be_finished(drafts, routes.course())
   claim routes.course() == (old routes).course()
-  claim every offer in result { is_good_for_a_gap(routes.course(), offer.choice.end) }
-  claim every offer in result { is_a_next_band(offer, drafts, routes.course()) }
+  claim every trial in result { is_good_for_a_gap(routes.course(), trial.choice.end) }
+  claim every trial in result { goes_on_its_draft(trial, drafts, routes.course()) }
   claim result.size > 0 or every draft in drafts {
     not can_go_on(routes.course(), draft.end.stage, draft.end.round, draft.end.stitches)
   }
 
-  var offers = List<Offer>()
+  var trials = List<Trial>()
   for index, draft in drafts {
     gaps = routes.gaps(draft.end)
     for at, gap in gaps {
-      invariant offers.size > 0 or every tried in gaps[..at] { routes.is_finished_by(tried) }
+      invariant trials.size > 0 or every tried in gaps[..at] { routes.is_finished_by(tried) }
 
       if routes.is_finished_by(gap) { continue }
       for choice in routes.choices(gap.end) {
         tier = Tier { motif: choice.motif, round: gap.end.round, stitches: gap.end.stitches }
-        taste = distaste(draft, choice, motifs, stages, dislikes)
-        offers.push(Offer {
+        for_looks = distaste(draft, choice, motifs, stages, dislikes)
+        trials.push(Trial {
           draft: index,
           tier,
           choice,
-          cost: draft.cost + gap.cost + choice.cost + taste,
+          cost: draft.cost + gap.cost + choice.cost + for_looks,
         })
       }
     }
   }
 
-  offers
+  trials
 }
 
 // What it costs to put this band on top of the draft. A band that the knitter named is in every
@@ -238,8 +238,8 @@ fn monotony(tiers: [Tier], motif: Size, repeats: Int, motifs: [Motif]) -> F64 {
 fn is_tall(motif: Motif) -> Bool { motif.height() >= tall_rounds }
 
 // The least that the finished stack could cost.
-fn Offer.outlook(self) -> F64 { @cost + @choice.rest }
+fn Trial.outlook(self) -> F64 { @cost + @choice.rest }
 
-fn Offer.applied_to(self, draft: Draft) -> Draft {
+fn Trial.applied_to(self, draft: Draft) -> Draft {
   Draft { tiers: draft.tiers + [@tier], end: @choice.end, cost: @cost }
 }

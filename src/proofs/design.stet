@@ -22,8 +22,8 @@ spec fn is_complete(best: Finished?, motifs: [Motif], stages: [Stage]) -> Bool {
   reaches(motifs_of(found.stack.tiers, motifs), stages, stages.size - 1)
 }
 
-spec fn is_a_next_band(offer: Offer, drafts: [Draft], course: Course) -> Bool {
-  offer.draft < drafts.size
-    and offer.tier.motif == offer.choice.motif
-    and is_a_move(course, drafts[offer.draft].end.stage, offer.choice)
+spec fn goes_on_its_draft(trial: Trial, drafts: [Draft], course: Course) -> Bool {
+  trial.draft < drafts.size
+    and trial.tier.motif == trial.choice.motif
+    and is_a_move(course, drafts[trial.draft].end.stage, trial.choice)
 }
