@@ -6,12 +6,11 @@ import tasks
 import ./chart
 import ./collection
 import ./design
-import ./fitting { has_a_stack }
 import ./motif { Motif, max_space }
-import ./nearby
 import ./palette { Palette, YarnShade }
 import ./picture
 import ./plan { Plan }
+import ./refusal
 import ./request { Request, Rounds, Stitches }
 import ./spacing { Spacing }
 import ./taste { Taste }
@@ -43,6 +42,8 @@ Options is cli.Cli {
   contrast as "--contrast COLOR",
   out as "-o --out FOLDER"
 }
+
+fn Options.has_own_bands(self) -> Bool { not (@band.is_empty() and @without.is_empty()) }
 
 // Each holds the message for the user.
 type Failure = no_fit(Text) | bad_input(Text) | not_written(Text)
@@ -108,41 +109,6 @@ fn read_spacing(options: Options, motifs: [Motif]) -> Spacing {
 
 fn no_motif_named(name: Str, motifs: [Motif]) -> Text {
   "no motif named {name}; the collection has {motifs.map(motif => motif.name).join(", ")}"
-}
-
-fn no_fit_message(options: Options, request: Request, motifs: [Motif], plan: Plan) -> Text {
-  proved require not has_a_stack(request, motifs, plan)
-
-  has_own_bands = not (options.band.is_empty() and options.without.is_empty())
-  offers = nearby.workable(request, motifs, plan)
-  advice = if not offers.is_empty() {
-    "These work:{offers.map(offer => "\n  {as_options(offer)}").join("")}"
-  } else if motifs.any(motif => plan.can_use(motif, request.max_run)) {
-    """
-      Nor do any counts within {nearby.close} stitches and rounds of those, in all.
-      Narrower or shorter motifs fit more easily.
-      """
-  } else if has_own_bands {
-    "Every motif that your bands could use was left out."
-  } else {
-    "Every motif was left out."
-  }
-
-  bands = if has_own_bands { "your bands" } else { "bands" }
-  var message = "No stack of {bands} fits {as_options(request)}.\n{advice}"
-  if not options.band.is_empty() and nearby.works(request, motifs, plan.with_more_bands()) {
-    message += "\nYour counts would fit with more bands: put --band ... around and between yours."
-  }
-
-  // A list with no name or `.` needs just one round, so it never gets this line.
-  needed = plan.rounds_needed(motifs)
-  if needed > request.depth { message += "\nYour bands need at least {needed} rounds." }
-  message
-}
-
-fn as_options(request: Request) -> Text {
-  Request { chest, neck, depth, max_run } = request
-  "--chest {chest} --neck {neck} --depth {depth} --max-run {max_run}"
 }
 
 fn save_drawings(options: Options, yoke: Yoke, palette: Palette) {
@@ -230,8 +196,10 @@ fn run(options: Options) {
     }
   }
 
-  yoke = design.design(request, motifs, plan, taste)
-    else fail Failure.no_fit(no_fit_message(options, request, motifs, plan))
+  yoke = design.design(request, motifs, plan, taste) else fail Failure.no_fit(
+    refusal.explain(request, motifs, plan).message(options.has_own_bands())
+  )
+
   save_drawings(options, yoke, palette) catch io.Error(e) { fail Failure.not_written("{e}") }
   io.write_stdout(written.pattern(yoke, palette)) catch e { fail Failure.not_written("{e}") }
 }
