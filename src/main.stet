@@ -2,16 +2,14 @@ import cli
 import file_changes
 import io
 import system
-import tasks
-import ./chart
 import ./collection
 import ./design
 import ./motif { Motif, max_space }
 import ./palette { Palette, YarnShade }
-import ./picture
 import ./plan { Plan }
 import ./refusal
 import ./request { Request, Rounds, Stitches }
+import ./saving
 import ./spacing { Spacing }
 import ./taste { Taste }
 import ./written
@@ -111,54 +109,14 @@ fn no_motif_named(name: Str, motifs: [Motif]) -> Text {
   "no motif named {name}; the collection has {motifs.map(motif => motif.name).join(", ")}"
 }
 
-fn save_drawings(options: Options, yoke: Yoke, palette: Palette) {
-  picture_file: Path = if options.out is some(out) { "{out.path()}/yoke.svg" } else { "yoke.svg" }
-  chart_file: Path = if options.out is some(out) { "{out.path()}/chart.svg" } else { "chart.svg" }
-  if options.motifs is some(motifs) {
-    if io.is_same_file(motifs.path(), picture_file) or io.is_same_file(motifs.path(), chart_file) {
-      fail Failure.bad_input("a drawing would be saved over {motifs.text()}")
-    }
+fn save(options: Options, yoke: Yoke, palette: Palette) {
+  out = options.out?.path()
+  if options.motifs is some(file) and saving.would_replace(file.path(), out) {
+    fail Failure.bad_input("a drawing would be saved over {file.text()}")
   }
 
-  folder: Path = if options.out is some(out) { out.path() } else { "." }
-  if options.out is some(out) { io.make_folders(out.path()) }
-  save_together(folder, [
-    ("yoke.svg", picture.draw(yoke, palette)),
-    ("chart.svg", chart.draw(yoke, palette)),
-  ])
-  io.print_error("Saved {picture_file} and {chart_file}")
-}
-
-// Never leaves a new file beside an old one, or beside one from another run. The old ones stay
-// until the new ones are all written, and are gone before any of those takes its name.
-fn save_together(path: Path, files: [(Str, Text)]) {
-  folder = io.Folder.open_to_edit(path)
-  in_turn(folder, () => file_changes.save_many(batch => {
-    for (name, text) in files {
-      batch.stage(folder, name, file_changes.SaveOptions { mode: 0o666 }, add => add(text))
-    }
-
-    for (name, _) in files { folder.remove(name) }
-  }))
-}
-
-// Waits until no other run is saving in the folder. Locking the folder would take the right to edit
-// all of it, so the turn is a draft that's never committed. With `overwrite: :nothing`, a name can
-// have only one of those at a time.
-fn in_turn(folder: io.Folder, save: fn() fails io.Error) {
-  exclusive = file_changes.SaveOptions { mode: 0o666, overwrite: :nothing }
-  var has_had_turn = false
-  while not has_had_turn {
-    file_changes.with_uncommitted_file_in(folder, ".yoke-turn", exclusive, _ => {
-      has_had_turn = true
-      save()
-    }) catch e {
-      if has_had_turn { fail e }
-      if e.reason is not :busy or tasks.sleep(10ms) is not :woke { fail folder.error("", e.reason) }
-    }
-  }
-
-  folder.sync()  // Otherwise a power cut could bring the draft back.
+  saving.save_drawings(out, yoke, palette)
+  io.print_error("Saved {saving.paths(out).map(path => "{path}").join(" and ")}")
 }
 
 fn run(options: Options) {
@@ -200,7 +158,7 @@ fn run(options: Options) {
     refusal.explain(request, motifs, plan).message(options.has_own_bands())
   )
 
-  save_drawings(options, yoke, palette) catch io.Error(e) { fail Failure.not_written("{e}") }
+  save(options, yoke, palette) catch io.Error(e) { fail Failure.not_written("{e}") }
   io.write_stdout(written.pattern(yoke, palette)) catch e { fail Failure.not_written("{e}") }
 }
 

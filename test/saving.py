@@ -30,6 +30,14 @@ def check(folder, options):
     assert other_files(folder) == before
     chart.unlink()
 
+    collection = Path("motifs.txt")
+    collection.write_text("seeds\n#.\n")
+    chart.symlink_to(os.path.relpath(collection, folder))
+    assert start(24, [collection.name, *options]).wait() == 2 and chart.read_text() == "seeds\n#.\n"
+    collection.unlink()
+    assert other_files(folder) == before
+    chart.unlink()
+
     chart.mkdir()
     assert start(24, options).wait() == 3 and chart.is_dir()
     assert other_files(folder) == before
