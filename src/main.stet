@@ -1,50 +1,22 @@
+// Takes a run from its options to its pattern, and says which files it may change on the way.
 import cli
 import file_changes
 import io
 import system
-import ./collection
 import ./design
-import ./motif { Motif, max_space }
-import ./palette { Palette, YarnShade }
-import ./plan { Plan }
+import ./input { BadInput, Options }
+import ./motif { Motif }
+import ./palette { Palette }
 import ./refusal
-import ./request { Request, Rounds, Stitches }
 import ./saving
 import ./spacing { Spacing }
 import ./taste { Taste }
 import ./written
 import ./yoke { Yoke }
 
-// Stacks color motifs around a round yoke, prints the pattern, and saves yoke.svg and chart.svg.
-data Options {
-  motifs: cli.File?,          // a collection of motifs, in place of the built-in one
-  chest: Stitches,            // stitches at the base of the yoke, body and sleeves together
-  neck: Stitches,             // stitches at the neck
-  depth: Rounds,              // rounds from the chest to the neck
-  max_run: Stitches,          // the longest run allowed in one color
-  band: List<Text>,           // the next band up: a name, . for any one, or ... for any number
-  without: List<Text>,        // a motif that no band may use
-  space: List<Text>,          // put N more stitches, from 0 to 12, between a motif's repeats
-  variation: Int = 1,         // another number favors other motifs
-  main: YarnShade?,           // the main color, as in CSS (#f4ecdc by default)
-  contrast: List<YarnShade>,  // a contrast color; give several, and the bands take turns
-  out: cli.File?,             // the folder to save in (this one by default)
-} where neck <= chest, "--neck can't be more than --chest"
-
-Options is cli.Cli {
-  motifs as "MOTIFS",
-  band as "--band NAME",
-  without as "--without NAME",
-  space as "--space NAME=N",
-  main as "--main COLOR",
-  contrast as "--contrast COLOR",
-  out as "-o --out FOLDER"
-}
-
-fn Options.has_own_bands(self) -> Bool { not (@band.is_empty() and @without.is_empty()) }
-
-// Each holds the message for the user.
-type Failure = no_fit(Text) | bad_input(Text) | not_written(Text)
+// A run fails with one of these, or with BadInput.
+data NoFit { message: Text }
+data NotWritten { message: Text }
 
 // A run only changes files in these ways, so it can write or remove nothing but the drawings.
 claim never uses files except [
@@ -74,45 +46,10 @@ spec fn is_a_drawing(folder: io.Folder, name: Str) -> Bool {
     and any io.Folder.open_to_edit returned opened { identical(opened, folder) }
 }
 
-fn read_motifs(file: cli.File?) -> List<Motif> {
-  named = file else return collection.built_in
-  text = io.read_text(named.path()) catch e { fail Failure.bad_input("{e}") }
-  motifs = collection.parse(text) catch bad {
-    fail Failure.bad_input("{named.text()}, line {bad.number}: {bad.problem.message}")
-  }
-
-  if motifs.is_empty() { fail Failure.bad_input("{named.text()} has no motifs") }
-  motifs
-}
-
-fn read_plan(options: Options, motifs: [Motif]) -> Plan {
-  Plan.parse(options.band, options.without, motifs) catch mistake {
-    fail Failure.bad_input(match mistake {
-      :unknown(name) => no_motif_named(name, motifs)
-      :in_both(name) => "{name} is in both --band and --without"
-      :no_motifs_left => "no motifs left: every one is in --without"
-    })
-  }
-}
-
-fn read_spacing(options: Options, motifs: [Motif]) -> Spacing {
-  Spacing.parse(options.space, motifs) catch mistake {
-    fail Failure.bad_input(match mistake {
-      :malformed(word) => "--space takes NAME=N, with N from 0 to {max_space}, not \"{word}\""
-      :unknown(name) => no_motif_named(name, motifs)
-      :twice(name) => "{name} is in --space twice"
-    })
-  }
-}
-
-fn no_motif_named(name: Str, motifs: [Motif]) -> Text {
-  "no motif named {name}; the collection has {motifs.map(motif => motif.name).join(", ")}"
-}
-
 fn save(options: Options, yoke: Yoke, palette: Palette) {
   out = options.out?.path()
   if options.motifs is some(file) and saving.would_replace(file.path(), out) {
-    fail Failure.bad_input("a drawing would be saved over {file.text()}")
+    fail BadInput { message: "a drawing would be saved over {file.text()}" }
   }
 
   saving.save_drawings(out, yoke, palette)
@@ -122,44 +59,39 @@ fn save(options: Options, yoke: Yoke, palette: Palette) {
 fn run(options: Options) {
   // The yoke is designed from the knitter's own motifs, as she spaced them.
   claim before design.design(_, designed_from, _, _) {
-    any read_motifs returned drawn {
-      any read_spacing returned spacing { designed_from == spacing.applied_to(drawn) }
+    any Options.read_motifs returned drawn {
+      any Options.read_spacing returned spacing { designed_from == spacing.applied_to(drawn) }
     }
   }
 
   // So no band goes without its space, has it twice or gets another's.
   claim before written.pattern(printed, _) {
-    any read_motifs returned drawn {
-      any read_spacing returned spacing { has_its_spaces(printed, drawn, spacing) }
+    any Options.read_motifs returned drawn {
+      any Options.read_spacing returned spacing { has_its_spaces(printed, drawn, spacing) }
     }
   }
 
-  Options { chest, neck, depth, max_run, .. } = options
-  request = Request { chest, neck, depth, max_run }
-  palette = Palette(options.main, options.contrast) catch clash {
-    fail Failure.bad_input(
-      "the contrast {clash.contrast} is the same as the main color, {clash.main}"
-    )
-  }
-
-  originals = read_motifs(options.motifs)
-  plan = read_plan(options, originals)
-  taste = Taste(options.variation, originals, max_run)
+  request = options.request()
+  palette = options.read_palette()
+  originals = options.read_motifs()
+  plan = options.read_plan(originals)
+  taste = Taste(options.variation, originals, request.max_run)
 
   // From here on, there are only the motifs as the knitter spaced them.
-  motifs = read_spacing(options, originals).applied_to(originals)
+  motifs = options.read_spacing(originals).applied_to(originals)
   for motif in motifs {
-    if plan.leaves_out(motif, max_run) {
+    if plan.leaves_out(motif, request.max_run) {
       io.print_error("Left out {motif.name}: it has a run of {motif.longest_run()} in one color.")
     }
   }
 
-  yoke = design.design(request, motifs, plan, taste) else fail Failure.no_fit(
-    refusal.explain(request, motifs, plan).message(options.has_own_bands())
-  )
+  yoke = design.design(request, motifs, plan, taste) else {
+    why = refusal.explain(request, motifs, plan)
+    fail NoFit { message: why.message(options.has_own_bands()) }
+  }
 
-  save(options, yoke, palette) catch io.Error(e) { fail Failure.not_written("{e}") }
-  io.write_stdout(written.pattern(yoke, palette)) catch e { fail Failure.not_written("{e}") }
+  save(options, yoke, palette) catch io.Error(e) { fail NotWritten { message: "{e}" } }
+  io.write_stdout(written.pattern(yoke, palette)) catch e { fail NotWritten { message: "{e}" } }
 }
 
 spec fn has_its_spaces(yoke: Yoke, originals: [Motif], spacing: Spacing) -> Bool {
@@ -177,12 +109,12 @@ fn main() -> u8 {
   options = cli.read<Options>("yoke") catch e { return cli.report(e) }
   run(options) catch failure {
     match failure {
-      :no_fit(message) => {
+      NoFit { message } => {
         io.print_error(message)
         return 1
       }
-      :bad_input(message) => return io.report(2, "yoke: {system.unquoted_line(message)}")
-      :not_written(message) => return io.report(3, "yoke: {system.unquoted_line(message)}")
+      BadInput { message } => return io.report(2, "yoke: {system.unquoted_line(message)}")
+      NotWritten { message } => return io.report(3, "yoke: {system.unquoted_line(message)}")
     }
   }
 
