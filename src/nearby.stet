@@ -1,4 +1,5 @@
-// What to offer a knitter when no stack fits her counts.
+// What to offer a knitter when no stack fits her counts. A candidate is other counts to try, and an
+// offer is a candidate that a stack fits.
 import ./fitting { fits, has_a_stack }
 import ./motif { Motif }
 import ./plan { Plan, Stage }
@@ -7,10 +8,44 @@ import ./routes
 
 // The changes to the chest and the neck add up to this many stitches at most.
 const reach = 24
-const most_count_offers = 3
 
 // Every change of up to this many stitches and rounds in all is tried.
 pub const close = 12
+
+// The kinds of change that are tried with each run, in the order that they're offered. The wider
+// ones are likelier to fit, so `rank` puts them first when any offer will do.
+table Change | most_offers: Int | rank: Int {
+  stitches   | 3                | 3
+  depth      | 1                | 2
+  close      | 1                | 4
+  scaled     | 1                | 1
+}
+
+// The nearest come first.
+fn Change.candidates(self, request: Request) -> List<Request> {
+  claim every other in result { other.max_run == request.max_run }
+  claim if self is :close {
+    every other: Request { result.has(other) == is_close(other, request) }
+  }
+
+  match self {
+    :stitches => stitch_candidates(request)
+    :depth => depth_candidates(request)
+    :close => close_candidates(request).sorted_by(other => distance_between(other, request))
+    :scaled => scaled_candidates(request)
+  }
+}
+
+// Whether it's worth trying, given the offers so far. Every change is if there are none.
+fn Change.is_needed(self, request: Request, offers: [Request]) -> Bool {
+  claim if offers.is_empty() { result }
+
+  match self {
+    :stitches | :depth => true
+    :close => not offers.any(offer => distance_between(offer, request) <= close)
+    :scaled => offers.is_empty()
+  }
+}
 
 spec fn is_close(other: Request, request: Request) -> Bool {
   stitches = (other.chest - request.chest).abs() + (other.neck - request.neck).abs()
@@ -38,27 +73,23 @@ pub fn workable(request: Request, collection: [Motif], plan: Plan) -> List<Reque
   claim every offer in result { has_a_stack(offer, collection, plan) }
   claim is_close_if_possible(result, request, collection, plan)
 
-  var offers = with_the_same_run(request, collection, plan)
-  if longer_run(request, collection, plan) is some(offer) { offers.push(offer) }
+  var offers = offers_with_the_same_run(request, collection, plan)
+  if offer_with_a_longer_run(request, collection, plan) is some(offer) { offers.push(offer) }
   if not offers.is_empty() { return offers }
 
   // The motifs that were left out may need other counts as well as a longer run.
   max_run = shortest_run_with_offers(request, collection, plan) else return []
-  with_the_same_run(Request { ..request, max_run }, collection, plan)
+  offers_with_the_same_run(Request { ..request, max_run }, collection, plan)
 }
 
 // Counts that don't fit with one run can't with a shorter one. So this goes down from the longest,
 // and rules each of them out just once, however many runs there are.
 fn shortest_run_with_offers(request: Request, collection: [Motif], plan: Plan) -> Int? {
   var shortest: Int? = none
-
-  // This is all that `with_the_same_run` tries. Wide changes come first, as the likeliest to fit.
-  var untried = with_other_sizes(request)
-    + with_other_depths(request)
-    + with_other_counts(request)
-    + close_to(request)
+  var untried =
+    Change.all.sorted_by(change => change.rank).flat_map(change => change.candidates(request))
   for max_run in reverse longer_runs(request, collection, plan) {
-    motifs = allowed_sizes(collection, plan, max_run)
+    motifs = motifs_to_try(collection, plan, max_run)
     at = untried.find_where(other => routes.any_stack_fits(other, motifs, plan.stages)) else break
     untried.remove_range(0, at)
     shortest = max_run
@@ -67,27 +98,70 @@ fn shortest_run_with_offers(request: Request, collection: [Motif], plan: Plan) -
   shortest
 }
 
-fn with_the_same_run(request: Request, collection: [Motif], plan: Plan) -> List<Request> {
+fn offers_with_the_same_run(request: Request, collection: [Motif], plan: Plan) -> List<Request> {
   claim every offer in result { has_a_stack(offer, collection, plan) }
   claim is_close_if_possible(result, request, collection, plan)
 
-  motifs = allowed_sizes(collection, plan, request.max_run)
-  var offers = other_counts(request, motifs, plan.stages)
-  if other_depth(request, motifs, plan.stages) is some(offer) { offers.push(offer) }
-  has_a_close_one = offers.any(offer => distance_between(offer, request) <= close)
-  if not has_a_close_one and closest(request, motifs, plan.stages) is some(offer) {
-    offers.push(offer)
-  }
+  motifs = motifs_to_try(collection, plan, request.max_run)
+  var offers = List<Request>()
+  for at, change in Change.all {
+    invariant every offer in offers {
+      offer.max_run == request.max_run and has_a_stack(offer, collection, plan)
+    }
 
-  if offers.is_empty() and resized(request, motifs, plan.stages) is some(offer) {
-    offers.push(offer)
+    invariant at <= Int(Change.close) or is_close_if_possible(offers, request, collection, plan)
+
+    if not change.is_needed(request, offers) { continue }
+    found = change.offers(request, motifs, plan.stages)
+    prove if change is :close { is_close_if_possible(found, request, collection, plan) } by {
+      prove found.is_empty() or is_close(found[0], request)
+    }
+
+    offers += found
   }
 
   offers
 }
 
+// The nearest candidates that a stack fits.
+fn Change.offers(self, request: Request, motifs: [Motif], stages: [Stage]) -> List<Request> {
+  claim every offer in result {
+    offer.max_run == request.max_run and fits(offer, motifs, stages)
+  }
+
+  // Every close change is tried, until one fits.
+  claim if self is :close {
+    every offer in result { is_close(offer, request) }
+  }
+
+  claim if self is :close and result.is_empty() {
+    every other: Request {
+      not (is_close(other, request) and fits(other, motifs, stages))
+    }
+  }
+
+  var offers = List<Request>()
+  for candidate in @candidates(request) {
+    if offers.any(offer => goes_past(candidate, offer, request)) { continue }
+    if routes.any_stack_fits(candidate, motifs, stages) { offers.push(candidate) }
+    if offers.size == @most_offers { break }
+  }
+
+  offers
+}
+
+// Once 290 stitches are offered in place of 292, it's no help to offer 289 too.
+fn goes_past(candidate: Request, offer: Request, request: Request) -> Bool {
+  is_between(offer.chest, request.chest, candidate.chest)
+    and is_between(offer.neck, request.neck, candidate.neck)
+}
+
+fn is_between(count: Int, one: Int, other: Int) -> Bool {
+  min(one, other) <= count <= max(one, other)
+}
+
 // Unless a motif is named, whether it fits depends only on its size, so one of each size will do.
-fn allowed_sizes(collection: [Motif], plan: Plan, max_run: Stitches) -> List<Motif> {
+fn motifs_to_try(collection: [Motif], plan: Plan, max_run: Stitches) -> List<Motif> {
   claim every request: Request {
     if request.max_run == max_run {
       fits(request, result, plan.stages) == has_a_stack(request, collection, plan)
@@ -114,29 +188,8 @@ fn kind(motif: Motif, stages: [Stage]) -> (Int, Int, Bool, Text) {
   (motif.width(), motif.height(), is_named, if is_named { motif.name } else { "" })
 }
 
-fn other_counts(request: Request, motifs: [Motif], stages: [Stage]) -> List<Request> {
-  claim every offer in result {
-    offer.max_run == request.max_run and fits(offer, motifs, stages)
-  }
-
-  var offers = List<Request>()
-  for candidate in with_other_counts(request) {
-    // Once 290 is offered in place of 292, it's no help to offer 289 too.
-    goes_past_an_offer = offers.any(
-      offer => is_between(offer.chest, request.chest, candidate.chest)
-        and is_between(offer.neck, request.neck, candidate.neck)
-    )
-    if goes_past_an_offer { continue }
-
-    if routes.any_stack_fits(candidate, motifs, stages) { offers.push(candidate) }
-    if offers.size == most_count_offers { break }
-  }
-
-  offers
-}
-
-fn with_other_counts(request: Request) -> List<Request> {
-  count_changes().filter_map(((chest_change, neck_change)) => {
+fn stitch_candidates(request: Request) -> List<Request> {
+  stitch_changes().filter_map(((chest_change, neck_change)) => {
     chest = try Stitches.of(request.chest + chest_change)
     neck = try Stitches.of(request.neck + neck_change)
     if neck <= chest { Request { ..request, chest, neck } } else { none }
@@ -144,7 +197,7 @@ fn with_other_counts(request: Request) -> List<Request> {
 }
 
 // The smallest come first.
-fn count_changes() -> List<(Int, Int)> {
+fn stitch_changes() -> List<(Int, Int)> {
   var changes = List<(Int, Int)>()
   for chest in -reach..=reach {
     for neck in -reach..=reach {
@@ -155,20 +208,7 @@ fn count_changes() -> List<(Int, Int)> {
   changes.sorted_by(((chest, neck)) => chest.abs() + neck.abs())
 }
 
-fn is_between(count: Int, one: Int, other: Int) -> Bool {
-  min(one, other) <= count <= max(one, other)
-}
-
-fn other_depth(request: Request, motifs: [Motif], stages: [Stage]) -> Request? {
-  claim if result is some(offer) {
-    offer.max_run == request.max_run and fits(offer, motifs, stages)
-  }
-
-  with_other_depths(request).first_where(other => routes.any_stack_fits(other, motifs, stages))
-}
-
-// The nearest come first.
-fn with_other_depths(request: Request) -> List<Request> {
+fn depth_candidates(request: Request) -> List<Request> {
   var candidates = List<Request>()
   for distance in 1..max_rounds {
     for change in [distance, -distance] {
@@ -181,23 +221,7 @@ fn with_other_depths(request: Request) -> List<Request> {
 }
 
 // Some yokes are only a few stitches and a few rounds from fitting, but need both.
-fn closest(request: Request, motifs: [Motif], stages: [Stage]) -> Request? {
-  claim match result {
-    some(offer) => is_close(offer, request) and fits(offer, motifs, stages)
-    none => every other: Request {
-      not (is_close(other, request) and fits(other, motifs, stages))
-    }
-  }
-
-  candidates = close_to(request).sorted_by(other => distance_between(other, request))
-  for candidate in candidates {
-    if routes.any_stack_fits(candidate, motifs, stages) { return candidate }
-  }
-
-  none
-}
-
-fn close_to(request: Request) -> List<Request> {
+fn close_candidates(request: Request) -> List<Request> {
   claim every other: Request { result.has(other) == is_close(other, request) }
 
   var found = List<Request>()
@@ -224,16 +248,7 @@ fn distance_between(one: Request, other: Request) -> Int {
 }
 
 // The last resort changes the chest, the neck and the depth together, by up to three tenths each.
-fn resized(request: Request, motifs: [Motif], stages: [Stage]) -> Request? {
-  claim if result is some(offer) {
-    offer.max_run == request.max_run and fits(offer, motifs, stages)
-  }
-
-  with_other_sizes(request).first_where(other => routes.any_stack_fits(other, motifs, stages))
-}
-
-// The nearest come first.
-fn with_other_sizes(request: Request) -> List<Request> {
+fn scaled_candidates(request: Request) -> List<Request> {
   claim every other in result { other.max_run == request.max_run }
 
   var candidates = List<(Int, Request)>()
@@ -255,7 +270,7 @@ fn with_other_sizes(request: Request) -> List<Request> {
   candidates.map(((_, candidate)) => candidate)
 }
 
-fn longer_run(request: Request, collection: [Motif], plan: Plan) -> Request? {
+fn offer_with_a_longer_run(request: Request, collection: [Motif], plan: Plan) -> Request? {
   claim if result is some(offer) { has_a_stack(offer, collection, plan) }
 
   for max_run in longer_runs(request, collection, plan) {
@@ -269,7 +284,7 @@ fn longer_run(request: Request, collection: [Motif], plan: Plan) -> Request? {
 pub fn works(request: Request, collection: [Motif], plan: Plan) -> Bool {
   claim result == has_a_stack(request, collection, plan)
 
-  routes.any_stack_fits(request, allowed_sizes(collection, plan, request.max_run), plan.stages)
+  routes.any_stack_fits(request, motifs_to_try(collection, plan, request.max_run), plan.stages)
 }
 
 // The runs at which more motifs are allowed, from the shortest. A spaced motif's can be longer than
