@@ -2,7 +2,7 @@
 // each stitch that a round makes, so it steps in from the left as the yoke narrows.
 import colors { Color }
 import markup
-import ./palette { NamedYarn, Palette, hex, name_of }
+import ./palette { NamedYarn, Palette, hex }
 import ./rounds { Part, Round, Stitch }
 import ./written
 import ./yoke { Yoke }
@@ -35,8 +35,8 @@ pub fn draw(yoke: Yoke, palette: Palette) -> Text {
   yarns = palette.knitted(yoke.band_count())
   var squares = List<Html>(), marks = List<Html>(), notes = reading_notes(yoke)
   var width = 2 * margin + note_chars * char_width
-  for part in rounds.parts(yoke) {
-    contrast = if part is :band(number, _, _) { palette.contrast(number) } else { main }
+  for part in rounds.parts(yoke, palette) {
+    contrast = part.contrast()?.shade.color
     for round in part.rounds() {
       if round.in_one_wedge(yoke.wedges) is some(stitches) {
         squares.push(grid.row(round, stitches, main, contrast))
@@ -45,13 +45,13 @@ pub fn draw(yoke: Yoke, palette: Palette) -> Text {
         notes.push("Round {round.number}, once around: {written.plain_words(round)}.")
       }
 
-      if round.caught is some(yarn) {
-        notes.push(written.catch_words(round, yarn, name_of(contrast, yarns)))
+      if round.caught is some(yarn) and part.contrast() is some(named) {
+        notes.push(written.catch_words(round, yarn, named))
       }
     }
 
     var label = label_for(part, yoke.wedges)
-    if part is :band(..) and yarns.size > 1 { label.add(", in {name_of(contrast, yarns)}") }
+    if part.contrast() is some(named) and yarns.size > 1 { label.add(", in {named.name}") }
     marks.push(grid.mark(part, label))
     width = max(width, grid.right() + labels_offset + label_width(label) + margin)
   }
@@ -84,7 +84,7 @@ fn reading_notes(yoke: Yoke) -> List<Text> {
 
 fn label_for(part: Part, wedges: Int) -> Text {
   match part {
-    :band(_, band, _) => "{set_apart(band.motif.name)}: {written.band_counts(band)}"
+    :band(_, band, _, _) => "{set_apart(band.motif.name)}: {written.band_counts(band)}"
     :plain(round) if round.decrease_count() == 0 => ""
     :plain(round) => {
       change = "decrease {round.decrease_count()}, to {round.stitches()} sts"
@@ -116,9 +116,14 @@ fn label_width(label: Str) -> Int {
   (chars.size + wide_chars) * char_width
 }
 
-fn Grid.row(self, round: Round, stitches: [Stitch], main: Color, contrast: Color) -> Html {
+fn Grid.row(self, round: Round, stitches: [Stitch], main: Color, contrast: Color?) -> Html {
   squares = List.filled_by(stitches.size, at => {
-    color = if stitches[at] is :contrast { contrast } else { main }
+    color = if stitches[at] is :contrast {
+      contrast else panic("only a band has contrast stitches")
+    } else {
+      main
+    }
+
     square(@x(at + 1), @y(round.number), stitches[at], color)
   })
 
@@ -151,7 +156,7 @@ fn Grid.mark(self, part: Part, label: Str) -> Html {
   height = part_rounds.size * cell
   top = @y(part_rounds[0].number) + cell - height
   words = text(@right() + labels_offset, top + height / 2 + 4, label)
-  :band(_, band, _) = part else return words
+  :band(_, band, _, _) = part else return words
   width = band.motif.width()
   """
     <rect x="{@x(width)}" y="{top}" width="{width * cell}" height="{height}" fill="none"

@@ -115,10 +115,12 @@ fn first_of_each_color(shades: [YarnShade]) -> List<YarnShade> {
   firsts
 }
 
-pub fn name_of(color: Color, yarns: [NamedYarn]) -> Text {
-  claim any yarn in yarns { yarn.name == result and yarn.shade.color == color }
+// Finds a band's own among the `knitted` yarns.
+pub fn Palette.yarn_for(self, band_number: Int, knitted: [NamedYarn]) -> NamedYarn {
+  claim knitted.has(result) and result.shade.color == @contrast(band_number)
 
-  yarns.first_where(yarn => yarn.shade.color == color)?.name else panic("that color isn't knitted")
+  color = @contrast(band_number)
+  knitted.first_where(yarn => yarn.shade.color == color) else panic("that color isn't knitted")
 }
 
 pub fn hex(color: Color) -> Text {

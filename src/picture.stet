@@ -22,8 +22,8 @@ pub fn draw(yoke: Yoke, palette: Palette) -> Text {
 
   // One wedge is drawn, and then copied around. The rounds that don't divide are drawn whole.
   var wedge = List<Html>(), odd_rounds = List<Html>()
-  for part in rounds.parts(yoke) {
-    contrast = if part is :band(number, _, _) { palette.contrast(number) } else { main }
+  for part in rounds.parts(yoke, palette) {
+    contrast = part.contrast()?.shade.color
     for round in part.rounds() {
       radius = chest_radius - F64(round.number - 1) * round_height
       ring = Ring { radius, stitches: round.stitches() }
@@ -63,14 +63,15 @@ fn wedge_copy(number: Int, wedges: Int) -> Html {
     """
 }
 
-fn Ring.draw(self, round: Round, stitches: [Stitch], main: Color, contrast: Color) -> Html {
+fn Ring.draw(self, round: Round, stitches: [Stitch], main: Color, contrast: Color?) -> Html {
   var in_main = "", in_contrast = ""
   for at, stitch in stitches {
     if stitch is :contrast { in_contrast.add(@outline(at)) } else { in_main.add(@outline(at)) }
   }
 
+  contrast_yarn: Html = if contrast is some(color) { yarn(in_contrast, color) } else { "" }
   """
-    <g id="round-{round.number}">{yarn(in_main, main)}{yarn(in_contrast, contrast)}</g>
+    <g id="round-{round.number}">{yarn(in_main, main)}{contrast_yarn}</g>
 
     """
 }

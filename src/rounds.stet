@@ -1,6 +1,7 @@
 // A yoke stitch by stitch. The written pattern, the chart and the picture all read these rounds.
 import ./floats { is_well_caught }
 import ./motif { Row, Yarn, floats_past }
+import ./palette { NamedYarn, Palette }
 import ./request { Request, Stitches }
 import ./shaping { is_gentle }
 import ./yoke { Band, Plain, Section, Yoke, is_knittable, is_spacer, rounds_below }
@@ -12,7 +13,9 @@ pub type Stitch = main | contrast | k2tog
 pub data Round { number: Int, repeat: List<Stitch>, times: Int, caught: Yarn? }
 
 // One plain round, or all the rounds of a band. Bands are numbered from 1, at the chest.
-pub type Part = plain(Round) | band(number: Int, band: Band, rounds: List<Round>)
+pub type Part =
+  | plain(Round)
+  | band(number: Int, band: Band, contrast: NamedYarn, rounds: List<Round>)
 
 pub fn yarn_of(stitch: Stitch) -> Yarn {
   if stitch is :contrast { :contrast } else { :main }
@@ -29,7 +32,7 @@ pub spec fn made_by(round: Round) -> Int { round.repeat.size * round.times }
 pub spec fn rounds_in(part: Part) -> [Round] {
   match part {
     :plain(round) => [round]
-    :band(_, _, rounds) => rounds
+    :band(_, _, _, rounds) => rounds
   }
 }
 
@@ -66,7 +69,7 @@ pub spec fn knits(part: Part, yoke: Yoke, at: Int) -> Bool {
       and round.number == first
       and knits_plain(round, plain)
       and (round.times % yoke.wedges == 0 or not is_spacer(yoke.sections[at], yoke.wedges))
-    :band(band) => part is :band(number, shown, rounds)
+    :band(band) => part is :band(number, shown, _, rounds)
       and number == yoke.sections[..at].count(section => section is :band(_)) + 1
       and shown == band
       and rounds.size == band.motif.rows.size
@@ -106,8 +109,13 @@ pub fn Part.rounds(self) -> List<Round> {
 
   match self {
     :plain(round) => [round]
-    :band(_, _, rounds) => rounds
+    :band(_, _, _, rounds) => rounds
   }
+}
+
+// A plain round has none.
+pub fn Part.contrast(self) -> NamedYarn? {
+  if self is :band(_, _, contrast, _) { contrast } else { none }
 }
 
 // The stitches on the needle after the round.
@@ -150,7 +158,7 @@ fn Round.repeated(self, times: Int) -> List<Stitch> {
   List.filled_by(@repeat.size * times, at => @repeat[at % @repeat.size])
 }
 
-pub fn parts(yoke: Yoke) -> List<Part> {
+pub fn parts(yoke: Yoke, palette: Palette) -> List<Part> {
   claim result.size == yoke.sections.size
   claim every at, part in result { knits(part, yoke, at) }
 
@@ -161,9 +169,15 @@ pub fn parts(yoke: Yoke) -> List<Part> {
 
   // Within a band she never carries a yarn too far, and only catches one where she otherwise would.
   claim every part in result {
-    if part is :band(_, _, rounds) { is_well_caught(rounds, yoke.request.max_run) }
+    if part is :band(_, _, _, rounds) { is_well_caught(rounds, yoke.request.max_run) }
   }
 
+  // Each band has the contrast whose turn it is.
+  claim every part in result {
+    if part is :band(number, _, contrast, _) { contrast.shade.color == palette.contrast(number) }
+  }
+
+  yarns = palette.knitted(yoke.band_count())
   var parts = List<Part>(), number = 1, bands = 0
   for index, section in yoke.sections {
     invariant parts.size == index and number == rounds_below(yoke.sections, index) + 1
@@ -174,7 +188,8 @@ pub fn parts(yoke: Yoke) -> List<Part> {
       :band(band) => {
         bands += 1
         proof repeats_are_whole(band, yoke.wedges, yoke.request.max_run)
-        parts.push(:band(bands, band, band_rounds(number, band, yoke.request.max_run)))
+        contrast = palette.yarn_for(bands, yarns)
+        parts.push(:band(bands, band, contrast, band_rounds(number, band, yoke.request.max_run)))
       }
     }
 

@@ -1,7 +1,7 @@
 // The pattern in words, a round at a time.
 import unicode/wrapping
 import ./motif { Yarn }
-import ./palette { Palette, name_of }
+import ./palette { NamedYarn, Palette }
 import ./rounds { Round, yarn_of }
 import ./yoke { Band, Yoke }
 
@@ -14,24 +14,22 @@ pub fn summary(yoke: Yoke) -> Text {
 }
 
 pub fn pattern(yoke: Yoke, palette: Palette) -> Text {
-  yarns = palette.knitted(yoke.band_count())
   var text = """
     Round yoke: {summary(yoke)}
     Knit from the chest up. Rounds begin at the center back. Plain rounds are in MC.
     MC: {palette.main}
 
     """
-  for yarn in yarns { text.add("{yarn.name}: {yarn.shade}\n") }
+  for yarn in palette.knitted(yoke.band_count()) { text.add("{yarn.name}: {yarn.shade}\n") }
 
   var is_after_band = true
-  for part in rounds.parts(yoke) {
+  for part in rounds.parts(yoke, palette) {
     if is_after_band or part is :band(..) { text.add("\n") }
     is_after_band = part is :band(..)
     match part {
       :plain(round) => text.add(line(round, plain_words(round)))
-      :band(number, band, band_rounds) => {
+      :band(number, band, contrast, band_rounds) => {
         text.add("Band {number}, {band.motif.name}: {band_counts(band)}\n")
-        contrast = name_of(palette.contrast(number), yarns)
         for round in band_rounds {
           if round.caught is some(yarn) { text.add("{catch_words(round, yarn, contrast)}\n") }
           text.add(line(round, band_words(round, contrast)))
@@ -58,19 +56,19 @@ pub fn plain_words(round: Round) -> Text {
   "{repeated(steps, round.times)}; {round.stitches()} sts remain"
 }
 
-fn band_words(round: Round, contrast: Str) -> Text {
+fn band_words(round: Round, contrast: NamedYarn) -> Text {
   yarns = round.repeat.map(stitch => yarn_of(stitch))
   runs = yarns.chunks_by(yarn => yarn).map(run => (run.size, yarn_name(run[0], contrast)))
   if runs is [(_, yarn)] { return "k{round.stitches()} {yarn}" }
   repeated(runs.map(((count, yarn)) => "k{count} {yarn}"), round.times)
 }
 
-pub fn catch_words(round: Round, yarn: Yarn, contrast: Str) -> Text {
+pub fn catch_words(round: Round, yarn: Yarn, contrast: NamedYarn) -> Text {
   "Catch {yarn_name(yarn, contrast)} behind the first stitch of round {round.number}."
 }
 
-fn yarn_name(yarn: Yarn, contrast: Str) -> Text {
-  if yarn is :contrast { contrast } else { "MC" }
+fn yarn_name(yarn: Yarn, contrast: NamedYarn) -> Text {
+  if yarn is :contrast { contrast.name } else { "MC" }
 }
 
 fn repeated(steps: [Text], times: Int) -> Text {
