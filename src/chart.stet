@@ -33,31 +33,14 @@ pub fn draw(yoke: Yoke, palette: Palette) -> Text {
   grid = Grid { columns: yoke.request.chest / yoke.wedges, rounds: yoke.request.depth }
   main = palette.main.color
   yarns = palette.knitted(yoke.band_count())
-  var squares = List<Html>(), marks = List<Html>(), notes = reading_notes(yoke)
-  var width = 2 * margin + note_chars * char_width
-  for part in rounds.parts(yoke, palette) {
-    contrast = part.contrast()?.shade.color
-    for round in part.rounds() {
-      if round.in_one_wedge(yoke.wedges) is some(stitches) {
-        squares.push(grid.row(round, stitches, main, contrast))
-      } else {
-        squares.push(grid.uncharted_row(round, round.stitches().ceil_div(yoke.wedges)))
-        notes.push("Round {round.number}, once around: {written.plain_words(round)}.")
-      }
-
-      if round.caught is some(yarn) and part.contrast() is some(named) {
-        notes.push(written.catch_words(round, yarn, named))
-      }
-    }
-
-    var label = label_for(part, yoke.wedges)
-    if part.contrast() is some(named) and yarns.size > 1 { label.add(", in {named.name}") }
-    marks.push(grid.mark(part, label))
-    width = max(width, grid.right() + labels_offset + label_width(label) + margin)
-  }
+  parts = rounds.parts(yoke, palette)
+  rows = parts.flat_map(part => grid.rows(part, yoke.wedges, main))
+  labels = parts.filter_map(part => label_for(part, yoke.wedges, names_yarn: yarns.size > 1))
+  marks = labels.map(label => grid.mark(label))
+  width = width_for(grid, labels)
 
   (key_entries, key_bottom) = key(grid.bottom() + 2 * cell, width, main, yarns)
-  lines = notes.flat_map(note => written.wrapped(note, note_chars))
+  lines = notes(parts, yoke.wedges).flat_map(note => written.wrapped(note, note_chars))
   notes_top = key_bottom + cell + 8
   note_lines =
     List.filled_by(lines.size, at => text(margin, notes_top + at * line_height, lines[at]))
@@ -68,30 +51,60 @@ pub fn draw(yoke: Yoke, palette: Palette) -> Text {
     <title>Round yoke chart</title>
     <rect width="{width}" height="{height}" fill="#fff"/>
     <text x="{margin}" y="44" font-size="20" font-weight="bold">Round yoke: one wedge</text>
-    {text(margin, 68, written.summary(yoke))}{squares}{marks}{grid.stitch_numbers()}
+    {text(margin, 68, written.summary(yoke))}{rows}{marks}{grid.stitch_numbers()}
     {key_entries}{note_lines}</svg>
 
     """
   svg.xml()
 }
 
-fn reading_notes(yoke: Yoke) -> List<Text> {
-  [
-    "Knit from the bottom up, and read every round from right to left.",
-    "Work each row of the chart {yoke.wedges} times to make one round.",
-  ]
+// The page has room for the notes, and for every label beside the grid.
+fn width_for(grid: Grid, labels: [Label]) -> Int {
+  widest_label = labels.map(label => label.width()).max() else panic("every yoke has a band")
+  max(2 * margin + note_chars * char_width, grid.right() + labels_offset + widest_label + margin)
 }
 
-fn label_for(part: Part, wedges: Int) -> Text {
+// How to read the chart, and then what it can't show, in the order of the rounds.
+fn notes(parts: [Part], wedges: Int) -> List<Text> {
+  reading: List<Text> = [
+    "Knit from the bottom up, and read every round from right to left.",
+    "Work each row of the chart {wedges} times to make one round.",
+  ]
+  reading + parts.flat_map(part => notes_for(part, wedges))
+}
+
+fn notes_for(part: Part, wedges: Int) -> List<Text> {
   match part {
-    :band(_, band, _, _) => "{set_apart(band.motif.name)}: {written.band_counts(band)}"
-    :plain(round) if round.decrease_count() == 0 => ""
+    :plain(round) if round.in_one_wedge(wedges) is none => [
+      "Round {round.number}, once around: {written.plain_words(round)}.",
+    ]
+    :plain(_) => []
+    :band(_, _, contrast, band_rounds) =>
+      band_rounds.filter_map(round => written.catch_words(round, try round.caught, contrast))
+  }
+}
+
+// The words beside a part. A band's begin with its motif's name, and a plain round's have no name.
+data Label { part: read Part, name: Text = "", rest: Text }
+
+// A plain round only has a label if it decreases.
+fn label_for(part: Part, wedges: Int, names_yarn: Bool) -> Label? {
+  match part {
+    :band(_, band, contrast, _) => {
+      yarn = if names_yarn { ", in {contrast.name}" } else { "" }
+      Label { part, name: band.motif.name, rest: ": {written.band_counts(band)}{yarn}" }
+    }
+    :plain(round) if round.decrease_count() == 0 => none
     :plain(round) => {
-      change = "decrease {round.decrease_count()}, to {round.stitches()} sts"
-      if round.in_one_wedge(wedges) is none { "{change} (see below)" } else { change }
+      pointer = if round.in_one_wedge(wedges) is none { " (see below)" } else { "" }
+      Label { part, rest: "decrease {round.decrease_count()}, to {round.stitches()} sts{pointer}" }
     }
   }
 }
+
+fn Label.words(self) -> Text { set_apart(@name) + @rest }
+
+fn Label.width(self) -> Int { text_width(@name) + text_width(@rest) }
 
 // A browser draws a number that follows a Hebrew or Arabic name to its left, as if it were part of
 // it. These two invisible marks keep the name's direction from reaching the rest of its line.
@@ -110,10 +123,18 @@ fn is_right_to_left(char: Char) -> Bool {
 }
 
 // Capitals and other scripts get extra room, or a motif's name could push its yarn off the page.
-fn label_width(label: Str) -> Int {
-  chars = label.char_list().filter(char => char != start_isolate and char != end_isolate)
+fn text_width(words: Str) -> Int {
+  chars = words.char_list()
   wide_chars = chars.count(char => char is 'A'..='Z' or char.utf8_size() > 1)
   (chars.size + wide_chars) * char_width
+}
+
+fn Grid.rows(self, part: Part, wedges: Int, main: Color) -> List<Html> {
+  contrast = part.contrast()?.shade.color
+  part.rounds().map(round => match round.in_one_wedge(wedges) {
+    some(stitches) => @row(round, stitches, main, contrast)
+    none => @uncharted_row(round, round.stitches().ceil_div(wedges))
+  })
 }
 
 fn Grid.row(self, round: Round, stitches: [Stitch], main: Color, contrast: Color?) -> Html {
@@ -150,13 +171,12 @@ fn Grid.stitch_numbers(self) -> List<Html> {
 }
 
 // Labels a part. A band also gets a bracket, and a box around its first repeat.
-fn Grid.mark(self, part: Part, label: Str) -> Html {
-  if label.is_empty() { return "" }
-  part_rounds = part.rounds()
+fn Grid.mark(self, label: Label) -> Html {
+  part_rounds = label.part.rounds()
   height = part_rounds.size * cell
   top = @y(part_rounds[0].number) + cell - height
-  words = text(@right() + labels_offset, top + height / 2 + 4, label)
-  :band(_, band, _, _) = part else return words
+  words = text(@right() + labels_offset, top + height / 2 + 4, label.words())
+  :band(_, band, _, _) = label.part else return words
   width = band.motif.width()
   """
     <rect x="{@x(width)}" y="{top}" width="{width * cell}" height="{height}" fill="none"

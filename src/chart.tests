@@ -62,5 +62,5 @@ test "one yarn has one square in the key, and isn't in the labels" {
 }
 
 test "a label has room for characters that are as wide as the font is tall" {
-  expect label_width(each("雪", "W").repeat(20)) >= 20 * 13
+  expect text_width(each("雪", "W").repeat(20)) >= 20 * 13
 }
