@@ -13,14 +13,14 @@ import ./shoulder { is_too_loose, is_too_tight }
 import ./stack { Frame, is_frame_of }
 
 // The rounds from `first` to `last`, including both.
-data Span { first: Int, last: Int }
+data RoundRange { first: Int, last: Int }
 
-const no_rounds = Span { first: max_rounds, last: -1 }
+const no_rounds = RoundRange { first: max_rounds, last: -1 }
 
-fn Span.is_empty(self) -> Bool { @first > @last }
+fn RoundRange.is_empty(self) -> Bool { @first > @last }
 
-fn Span.joined(self, other: Span) -> Span {
-  Span { first: min(@first, other.first), last: max(@last, other.last) }
+fn RoundRange.joined(self, other: RoundRange) -> RoundRange {
+  RoundRange { first: min(@first, other.first), last: max(@last, other.last) }
 }
 
 // The frames that are worth a search.
@@ -64,31 +64,31 @@ fn earliest_rounds(motifs: [Motif], stages: [Stage]) -> List<Int> {
 }
 
 // For each stitch count up to the chest's, the rounds of the yoke on which a band can have it.
-fn near_the_curve(request: Request) -> List<Span> {
+fn near_the_curve(request: Request) -> List<RoundRange> {
   claim covers_the_curve(result, request)
 
-  var spans = List.filled(request.chest + 1, no_rounds), first = 0, last = request.depth - 1
-  for stitches in reverse 0..spans.size {
+  var ranges = List.filled(request.chest + 1, no_rounds), first = 0, last = request.depth - 1
+  for stitches in reverse 0..ranges.size {
     invariant is_tight_before(request, stitches, first)
-    invariant every done in stitches..spans.size {
-      is_tight_before(request, done, spans[done].first)
+    invariant every done in stitches..ranges.size {
+      is_tight_before(request, done, ranges[done].first)
     }
 
     while first < request.depth and stitches < shoulder.fewest_stitches(request, first) {
       first += 1
     }
 
-    spans[stitches].first = first
+    ranges[stitches].first = first
   }
 
-  for stitches in 0..spans.size {
-    invariant every done in 0..stitches { is_loose_after(request, done, spans[done].last) }
+  for stitches in 0..ranges.size {
+    invariant every done in 0..stitches { is_loose_after(request, done, ranges[done].last) }
 
     while last >= 0 and stitches > shoulder.most_stitches(request, last) { last -= 1 }
-    spans[stitches].last = last
+    ranges[stitches].last = last
   }
 
-  spans
+  ranges
 }
 
 type Survey {
@@ -96,7 +96,7 @@ type Survey {
   frame: Frame,
   motifs: [Motif],
   stages: [Stage],
-  curve: [Span],
+  curve: [RoundRange],
   earliest: [Int],
 }
   claim is_frame_of(@frame, @request) and covers_the_curve(@curve, @request)
@@ -117,7 +117,7 @@ fn Survey.might_fit(self) -> Bool {
     invariant gaps.size == @frame.bottom + 1 and covers(gaps, @course(), stage)
 
     gaps = @gap_starts(stage, gaps)
-    if gaps.all(span => span.is_empty() or span.last < @earliest[stage]) { return false }
+    if gaps.all(range => range.is_empty() or range.last < @earliest[stage]) { return false }
   }
 
   gaps[@frame.bottom].first <= 0 <= gaps[@frame.bottom].last
@@ -125,14 +125,14 @@ fn Survey.might_fit(self) -> Bool {
 
 // For each count of a wedge's stitches, where a gap might start at this stage. `above` is the same
 // for the next stage.
-fn Survey.gap_starts(self, stage: Int, above: [Span]) -> List<Span> {
+fn Survey.gap_starts(self, stage: Int, above: [RoundRange]) -> List<RoundRange> {
   proved require 0 <= stage < @stages.size
   proved require above.size == @frame.bottom + 1 and covers(above, @course(), stage + 1)
   claim result.size == above.size and covers(result, @course(), stage)
 
   var gaps = List.filled(@frame.bottom + 1, no_rounds)
   if stage == @stages.size - 1 {
-    add_gaps(edit gaps, @frame.top, Span { first: @frame.rounds, last: @frame.rounds })
+    add_gaps(edit gaps, @frame.top, RoundRange { first: @frame.rounds, last: @frame.rounds })
   }
 
   for stitches in @frame.top..@frame.bottom + 1 {
@@ -157,17 +157,17 @@ fn Survey.gap_starts(self, stage: Int, above: [Span]) -> List<Span> {
 
 // An open stage can have extra bands of the same stitches, below any of these bands or gaps. If it
 // can have one then it might have many, so they could start on any earlier round.
-fn Survey.with_extra_bands(self, stitches: Int, bands: Span, gaps: Span) -> Span {
+fn Survey.with_extra_bands(self, stitches: Int, bands: RoundRange, gaps: RoundRange) -> RoundRange {
   claim result.first <= bands.first and bands.last <= result.last
   claim has_extra_bands(result, @course(), stitches, gaps)
 
-  ends = gaps.joined(Span { first: bands.first - 4, last: bands.last - 1 })
+  ends = gaps.joined(RoundRange { first: bands.first - 4, last: bands.last - 1 })
   if ends.first > @near(stitches).last + 1 { return bands }
-  bands.joined(@band_starts(any_band, stitches, Span { ..ends, first: 0 }))
+  bands.joined(@band_starts(any_band, stitches, RoundRange { ..ends, first: 0 }))
 }
 
 // The rounds of the frame on which a band can have this many stitches in a wedge.
-fn Survey.near(self, stitches: Int) -> Span {
+fn Survey.near(self, stitches: Int) -> RoundRange {
   claim every motif in @motifs {
     every round in 0..@frame.rounds {
       if can_start(@course(), round, stitches, motif) {
@@ -176,14 +176,14 @@ fn Survey.near(self, stitches: Int) -> Span {
     }
   }
 
-  span = @curve[stitches * @frame.wedges]
-  Span { first: span.first - @frame.rounds_below, last: span.last - @frame.rounds_below }
+  range = @curve[stitches * @frame.wedges]
+  RoundRange { first: range.first - @frame.rounds_below, last: range.last - @frame.rounds_below }
 }
 
 const any_band = Stage { is_open: false, goal: :any_band }
 
 // Where a band that ends this stage might start, if the gap above it has to start in `ends`.
-fn Survey.band_starts(self, stage: Stage, stitches: Stitches, ends: Span) -> Span {
+fn Survey.band_starts(self, stage: Stage, stitches: Stitches, ends: RoundRange) -> RoundRange {
   claim has_last_bands(result, @course(), stage, stitches, ends)
   claim result.last < max(ends.last, 0)
 
@@ -193,13 +193,13 @@ fn Survey.band_starts(self, stage: Stage, stitches: Stitches, ends: Span) -> Spa
 
   var starts = no_rounds
   for motif in @motifs {
-    span = Span {
+    range = RoundRange {
       first: max(ends.first - motif.height(), near.first),
       last: last_end - motif.height(),
     }
 
-    if not span.is_empty() and stage.is_ended_by(motif) and stitches % motif.width() == 0 {
-      starts = starts.joined(span)
+    if not range.is_empty() and stage.is_ended_by(motif) and stitches % motif.width() == 0 {
+      starts = starts.joined(range)
     }
   }
 
@@ -207,10 +207,13 @@ fn Survey.band_starts(self, stage: Stage, stitches: Stitches, ends: Span) -> Spa
 }
 
 // Adds the gaps that can leave `left` stitches on one of the rounds in `ends`.
-fn add_gaps(edit gaps: List<Span>, left: Int, ends: Span) {
+fn add_gaps(edit gaps: List<RoundRange>, left: Int, ends: RoundRange) {
   proved require left >= 0
   claim gaps.size == (old gaps).size
-  claim every at, span in old gaps { gaps[at].first <= span.first and span.last <= gaps[at].last }
+  claim every at, range in old gaps {
+    gaps[at].first <= range.first and range.last <= gaps[at].last
+  }
+
   claim every stitches in left..gaps.size {
     every plain in 1..5 {
       if shrunk(stitches, plain) <= left and not ends.is_empty() {
@@ -237,7 +240,7 @@ fn add_gaps(edit gaps: List<Span>, left: Int, ends: Span) {
 
     // The counts up to `most` can get down to `left` in this many rounds, or more.
     most += most / 2
-    starts = Span { first: ends.first - 4, last: ends.last - plain }
+    starts = RoundRange { first: ends.first - 4, last: ends.last - plain }
     for stitches in from..min(most + 1, gaps.size) {
       gaps[stitches] = gaps[stitches].joined(starts)
     }

@@ -54,6 +54,7 @@ pub type Routes {
     }
   }
 
+// How many different counts of stitches a wedge can have.
 spec fn span(frame: Frame) -> Int { frame.bottom - frame.top + 1 }
 
 pub spec fn Routes.course(self) -> Course {

@@ -4,7 +4,7 @@ spec fn Survey.course(self) -> Course {
   Course { request: @request, frame: @frame, motifs: @motifs, stages: @stages }
 }
 
-spec fn is_in(span: Span, round: Int) -> Bool { span.first <= round <= span.last }
+spec fn is_in(range: RoundRange, round: Int) -> Bool { range.first <= round <= range.last }
 
 spec fn is_tight_before(request: Request, stitches: Int, first: Int) -> Bool {
   every round in 0..first { is_too_tight(request, round, stitches) }
@@ -14,9 +14,10 @@ spec fn is_loose_after(request: Request, stitches: Int, last: Int) -> Bool {
   every round in last + 1..request.depth { is_too_loose(request, round, stitches) }
 }
 
-spec fn covers_the_curve(spans: [Span], request: Request) -> Bool {
-  every stitches, span in spans {
-    is_tight_before(request, stitches, span.first) and is_loose_after(request, stitches, span.last)
+spec fn covers_the_curve(ranges: [RoundRange], request: Request) -> Bool {
+  every stitches, range in ranges {
+    is_tight_before(request, stitches, range.first)
+      and is_loose_after(request, stitches, range.last)
   }
 }
 
@@ -31,7 +32,7 @@ spec fn can_start(course: Course, round: Int, stitches: Int, motif: Motif) -> Bo
 }
 
 // Whether `gaps` has every place at this stage that leads to the neck.
-spec fn covers(gaps: [Span], course: Course, stage: Int) -> Bool {
+spec fn covers(gaps: [RoundRange], course: Course, stage: Int) -> Bool {
   every stitches in course.frame.top..gaps.size {
     every round in 0..course.frame.rounds {
       if gap_leads_on(course, stage, round, stitches) { is_in(gaps[stitches], round) }
@@ -49,7 +50,7 @@ spec fn leads_below(course: Course, stage: Int, round: Int, stitches: Int, limit
   }
 }
 
-spec fn covers_below(gaps: [Span], course: Course, stage: Int, limit: Int) -> Bool {
+spec fn covers_below(gaps: [RoundRange], course: Course, stage: Int, limit: Int) -> Bool {
   every stitches in course.frame.top..gaps.size {
     every round in 0..course.frame.rounds {
       if leads_below(course, stage, round, stitches, limit) { is_in(gaps[stitches], round) }
@@ -59,11 +60,11 @@ spec fn covers_below(gaps: [Span], course: Course, stage: Int, limit: Int) -> Bo
 
 // Whether `bands` has the start of every band that ends this stage on one of `ends`.
 spec fn has_last_bands(
-  bands: Span,
+  bands: RoundRange,
   course: Course,
   stage: Stage,
   stitches: Int,
-  ends: Span,
+  ends: RoundRange,
 ) -> Bool {
   every motif in course.motifs {
     every round in 0..course.frame.rounds {
@@ -77,7 +78,12 @@ spec fn has_last_bands(
 }
 
 // Whether `bands` has the start of every band that's followed by one of `gaps`, or one of its own.
-spec fn has_extra_bands(bands: Span, course: Course, stitches: Int, gaps: Span) -> Bool {
+spec fn has_extra_bands(
+  bands: RoundRange,
+  course: Course,
+  stitches: Int,
+  gaps: RoundRange,
+) -> Bool {
   every motif in course.motifs {
     every round in 0..course.frame.rounds {
       end = round + motif.rows.size
@@ -92,9 +98,9 @@ spec fn has_extra_bands(bands: Span, course: Course, stitches: Int, gaps: Span) 
 proof fn band_is_covered(
   course: Course,
   stage: Int,
-  above: [Span],
-  gaps: [Span],
-  bands: Span,
+  above: [RoundRange],
+  gaps: [RoundRange],
+  bands: RoundRange,
   round: Int,
   stitches: Int,
 ) {
