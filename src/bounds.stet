@@ -10,7 +10,7 @@ import ./plan { Stage, can_move }
 import ./request { Request, Stitches, max_rounds }
 import ./shaping { shrunk }
 import ./shoulder { is_too_loose, is_too_tight }
-import ./stack { Frame, is_frame_of }
+import ./stack { Frame, is_frame_of, most_plain_rounds }
 
 // The rounds from `first` to `last`, including both.
 data RoundRange { first: Int, last: Int }
@@ -161,7 +161,7 @@ fn Survey.with_extra_bands(self, stitches: Int, bands: RoundRange, gaps: RoundRa
   claim result.first <= bands.first and bands.last <= result.last
   claim has_extra_bands(result, @course(), stitches, gaps)
 
-  ends = gaps.joined(RoundRange { first: bands.first - 4, last: bands.last - 1 })
+  ends = gaps.joined(RoundRange { first: bands.first - most_plain_rounds, last: bands.last - 1 })
   if ends.first > @near(stitches).last + 1 { return bands }
   bands.joined(@band_starts(any_band, stitches, RoundRange { ..ends, first: 0 }))
 }
@@ -215,7 +215,7 @@ fn add_gaps(edit gaps: List<RoundRange>, left: Int, ends: RoundRange) {
   }
 
   claim every stitches in left..gaps.size {
-    every plain in 1..5 {
+    every plain in 1..most_plain_rounds + 1 {
       if shrunk(stitches, plain) <= left and not ends.is_empty() {
         gaps[stitches].first <= ends.first - plain and ends.last - plain <= gaps[stitches].last
       }
@@ -224,14 +224,14 @@ fn add_gaps(edit gaps: List<RoundRange>, left: Int, ends: RoundRange) {
 
   if ends.is_empty() { return }
   var from = left, most = left
-  for plain in 1..5 {
+  for plain in 1..most_plain_rounds + 1 {
     invariant left <= from <= most + 1
     invariant every count in from..gaps.size {
       every fewer in 1..plain { shrunk(count, fewer) > left }
     }
 
     invariant every count in left..min(from, gaps.size) {
-      every rounds in 1..5 {
+      every rounds in 1..most_plain_rounds + 1 {
         if shrunk(count, rounds) <= left {
           gaps[count].first <= ends.first - rounds and ends.last - rounds <= gaps[count].last
         }
@@ -239,8 +239,8 @@ fn add_gaps(edit gaps: List<RoundRange>, left: Int, ends: RoundRange) {
     }
 
     // The counts up to `most` can get down to `left` in this many rounds, or more.
-    most += most / 2
-    starts = RoundRange { first: ends.first - 4, last: ends.last - plain }
+    most = shaping.most_before_round(most)
+    starts = RoundRange { first: ends.first - most_plain_rounds, last: ends.last - plain }
     for stitches in from..min(most + 1, gaps.size) {
       gaps[stitches] = gaps[stitches].joined(starts)
     }

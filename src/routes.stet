@@ -7,10 +7,10 @@ import ./plan { Stage, can_move }
 import ./request { Request }
 import ./shaping { shrunk }
 import ./shoulder
-import ./stack { Frame }
+import ./stack { Frame, most_plain_rounds }
 
-// The cost of one to four plain rounds together. No other number is allowed.
-const gap_costs = [2.5, 1.0, 1.8, 4.5]
+// The cost of each number of plain rounds that may come together, from one up.
+const gap_costs: [F64; most_plain_rounds] = [2.5, 1.0, 1.8, 4.5]
 
 // Each band costs this much, so that a few bold motifs are preferred to many thin ones.
 const band_cost = 1.0

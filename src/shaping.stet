@@ -10,6 +10,16 @@ pub table Step | uses: Int {
 // since more than that puckers.
 pub fn fewest_after_round(stitches: Size) -> Size { stitches - stitches / 3 }
 
+// The most stitches that one round can bring down to `left`. This undoes the limit of a third,
+// since what's taken away is then at most half of what's left.
+pub fn most_before_round(left: Size) -> Int {
+  claim every stitches: Size {
+    (stitches <= result) == (fewest_after_round(stitches) <= left)
+  }
+
+  left + left / 2
+}
+
 // Whether one plain round can turn `before` stitches into `after`.
 pub spec fn is_gentle(before: Int, after: Int) -> Bool {
   after <= before and 3 * after >= 2 * before

@@ -7,6 +7,9 @@ import ./yoke { Band, Plain, Section, Yoke, bands_in }
 // With fewer wedges than this, the eye doesn't see the bands as lining up.
 const min_wedges = 4
 
+// The most plain rounds that may come together in a frame. There's always at least one.
+pub const most_plain_rounds = 4
+
 // The part of a yoke that divides into equal wedges. If the chest or the neck count doesn't divide,
 // one round at that end is left outside the frame, to take up the odd stitches.
 pub data Frame {

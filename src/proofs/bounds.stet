@@ -42,7 +42,7 @@ spec fn covers(gaps: [RoundRange], course: Course, stage: Int) -> Bool {
 
 // Whether a gap from here ends at the neck, or at a good band with fewer than `limit` stitches.
 spec fn leads_below(course: Course, stage: Int, round: Int, stitches: Int, limit: Int) -> Bool {
-  can_finish(course, stage, round, stitches) or any plain in 1..5 {
+  can_finish(course, stage, round, stitches) or any plain in 1..most_plain_rounds + 1 {
     any left in course.frame.top..limit {
       tapers_to(course, round, stitches, plain, left)
         and band_leads_on(course, stage, round + plain, left)
@@ -88,7 +88,7 @@ spec fn has_extra_bands(
     every round in 0..course.frame.rounds {
       end = round + motif.rows.size
       if can_start(course, round, stitches, motif)
-          and (is_in(gaps, end) or bands.first - 4 <= end < bands.last) {
+          and (is_in(gaps, end) or bands.first - most_plain_rounds <= end < bands.last) {
         is_in(bands, round)
       }
     }
@@ -125,7 +125,8 @@ proof fn band_is_covered(
 
   prove every end in round + 1..course.frame.rounds {
     if gap_leads_on(course, stage, end, stitches) {
-      leads_below(course, stage, end, stitches, stitches) or bands.first - 4 <= end < bands.last
+      leads_below(course, stage, end, stitches, stitches)
+        or bands.first - most_plain_rounds <= end < bands.last
     }
   }
 }
